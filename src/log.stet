@@ -1,0 +1,108 @@
+// Reads a chore log, which is CSV with the columns when, who, what and, if wanted, kind.
+import csv
+import time
+import unicode
+
+pub const seconds_per_day = 86_400
+
+// Seconds since 1970, from the start of the year 0 to the end of 9999.
+pub type Second = Int where -62_167_219_200 <= it <= 253_402_300_800
+
+// `kind` is empty unless the log gives one.
+pub data Deed { at: Second, job: Text, kind: Text = "" }
+
+// The deeds are in the order of the log's lines.
+pub data Person { name: Text, deeds: List<Deed> }
+
+// The whole days that a log covers. `end` is the midnight after the last of them.
+pub data Period { start: Second, end: Second } where start < end
+
+pub data Log { people: List<Person>, period: Period }
+
+pub type Problem =
+  | bad_csv(csv.ParseError)
+  | missing_column(Text)
+  | bad_time(line: Int, written: Text)
+  | no_name(line: Int)
+  | no_dates
+
+Problem is Shown {
+  fn text(self) -> LogLine {
+    match self {
+      :bad_csv(error) => "{error}"
+      :missing_column(name) =>
+        "the first line must name the columns when,who,what, but has no {name}"
+      :bad_time(line, written) =>
+        "line {line}: expected a time like 2027-01-04 or 2027-01-04 18:30, not {written}"
+      :no_name(line) => "line {line}: it doesn't say who"
+      :no_dates => "there's nothing to draw, since no line has a date"
+    }
+  }
+}
+
+pub fn date_of(at: Second) -> time.Date { time.date(Moment.from_seconds(at)) }
+
+pub fn Period.first_day(self) -> time.Date { date_of(@start) }
+pub fn Period.last_day(self) -> time.Date { date_of(@end - 1) }
+
+// Returns the smallest period that has both `period` and the whole day that `at` is in.
+fn including(period: Period?, at: Second) -> Period {
+  start = at.floor_div(seconds_per_day) * seconds_per_day
+  end = start + seconds_per_day
+  earlier = period else return Period { start, end }
+  Period { start: min(start, earlier.start), end: max(end, earlier.end) }
+}
+
+// A date by itself counts as noon.
+fn parse_time(text: Str) -> Second? {
+  stamp = text.replace(" ", "T")
+  if time.parse(stamp) is some(moment) { return moment.ms().floor_div(1000) }
+
+  (date, clock) = stamp.cut('T')
+  day = try time.Date.parse(date)
+  time_of_day = try time.TimeOfDay.parse(clock else "12:00")
+  day.day_number() * seconds_per_day + time_of_day.ms_since_midnight() / 1000
+}
+
+// Puts a cell on one line, with single spaces. A cell with nothing visible in it becomes empty.
+fn tidy(cell: Str?) -> Text {
+  words = unicode.split_where(cell else "", c => c.is_space() or unicode.category(c) is :control)
+  words.filter(word => word.chars.any(c => not unicode.is_default_ignorable(c))).join(" ")
+}
+
+fn read_rows(text: Str) -> Log {
+  separator = csv.guess_separator(text)
+  leniency = csv.Leniency { quotes: :allow_bare, trim_around_quotes: true, allow_lone_cr: true }
+  repaired = csv.repair(text, separator, leniency)
+  var rows = csv.named_reader(repaired, separator)
+  rows.rename_columns(name => name.trim().lower_ascii())
+  for column in ["when", "who", "what"] {
+    if not rows.names.has(column) { fail Problem.missing_column(column) }
+  }
+
+  var people = Map<Text, Person>()
+  var period: Period? = none
+  while rows.next() {
+    if rows.row.all(cell => cell.is_blank()) { continue }
+    name = tidy(rows.get("who"))
+    if name.is_empty() { fail Problem.no_name(rows.line) }
+    edit person = people.get_or_insert(unicode.name_key(name), Person { name, deeds: [] })
+
+    // A line with no job only says that someone lives here, so it needs no date.
+    written = tidy(rows.get("when"))
+    job = tidy(rows.get("what"))
+    kind = tidy(rows.get("kind"))
+    is_deed = not (job.is_empty() and kind.is_empty())
+    if written.is_empty() and not is_deed { continue }
+
+    at = parse_time(written) else fail Problem.bad_time(rows.line, written)
+    period = including(period, at)
+    if is_deed { person.deeds.push(Deed { at, job, kind }) }
+  }
+
+  Log { people: people.values(), period: period else fail Problem.no_dates }
+}
+
+pub fn parse(text: Str) -> Log {
+  read_rows(text) catch csv.ParseError(error) { fail Problem.bad_csv(error) }
+}
