@@ -1,0 +1,64 @@
+// Works out each person's record, and where they rank.
+import ./log { Deed, Period, Person }
+
+// A time with no deed in it, in seconds. No log covers more than 10,000 years.
+pub type Lapse = Int where 0 <= it <= 315_569_520_000
+
+// There's one lapse for each joint: before the first deed, between each two, and after the last.
+pub type Member {
+  pub readonly name: Text,
+  pub readonly deeds: List<Deed>,
+  pub readonly lapses: List<Lapse>,
+}
+  claim @lapses.size == @deeds.size + 1
+
+pub fn Member.new(person: Person, period: Period) -> Member {
+  require person.deeds.all(deed => period.start <= deed.at <= period.end)
+
+  // No deed is lost or made up, and the oldest comes first.
+  claim is_permutation(result.deeds, person.deeds)
+  claim every i in 1..result.deeds.size { result.deeds[i - 1].at <= result.deeds[i].at }
+
+  // Each deed is done when the lapse before it ends, and the lapses fill the whole period.
+  claim every i, deed in result.deeds { period.start + result.lapses[..i + 1].sum() == deed.at }
+  claim result.lapses.sum() == period.end - period.start
+
+  deeds = person.deeds.sorted_by(deed => deed.at)
+  var lapses = List<Lapse>(), previous = period.start
+  for index, deed in deeds {
+    invariant lapses.size == index and period.start + lapses.sum() == previous
+    invariant every i in 0..index { period.start + lapses[..i + 1].sum() == deeds[i].at }
+
+    lapses.push(deed.at - previous)
+    previous = deed.at
+  }
+
+  lapses.push(period.end - previous)
+  Member { name: person.name, deeds, lapses }
+}
+
+pub type Standing = winner | keen | idlest
+
+// `deeds` is one member's number of deeds, and `everyone` has each member's.
+pub fn standing(deeds: Size, everyone: [Size]) -> Standing {
+  require everyone.has(deeds)
+
+  claim (result == :winner) == (deeds > 0 and every other in everyone { other <= deeds })
+  claim (result == :idlest) == (result != :winner and every other in everyone { other >= deeds })
+
+  if deeds > 0 and everyone.all(other => other <= deeds) {
+    :winner
+  } else if everyone.all(other => other >= deeds) {
+    :idlest
+  } else {
+    :keen
+  }
+}
+
+// Nobody is shamed, or passed over for the prize, in favor of someone who did no more than they.
+pub proof fn standings_are_fair(mine: Size, yours: Size, everyone: [Size]) {
+  require everyone.has(mine), everyone.has(yours), mine >= yours
+
+  claim if standing(yours, everyone) == :winner { standing(mine, everyone) == :winner }
+  claim if standing(mine, everyone) == :idlest { standing(yours, everyone) == :idlest }
+}
