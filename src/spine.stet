@@ -1,0 +1,97 @@
+// Stands an insect's segments on end. A pose only proposes where the joints go, and this module
+// follows it as far as it can without stretching a segment or changing the ranking.
+import ./household { Standing }
+
+// Spines have their own whole-number units. This length is the hypotenuse of many right triangles
+// with whole sides, so a segment can tilt in many ways and still be exactly as long.
+pub const segment_length = 1105
+
+// `y` is the height above the tail.
+pub data Joint { x: Int, y: Int }
+
+data Step { across: Int, up: Int }
+  where 0 <= across <= segment_length
+    and 0 < up <= segment_length
+    and across * across + up * up == segment_length * segment_length
+
+const short_sides = [47, 105, 169, 264, 272, 425, 468, 520, 561, 576, 663, 700, 744]
+const steps = all_steps()
+
+fn all_steps() -> List<Step> {
+  var all: List<Step> = [Step { across: 0, up: segment_length }]
+  for short in short_sides {
+    long = (segment_length * segment_length - short * short).isqrt()
+    all.push(Step { across: short, up: long })
+    all.push(Step { across: long, up: short })
+  }
+
+  all
+}
+
+// Returns the joint that's one segment above `from`, and closest to the line x = `aim`.
+fn step_toward(from: Joint, aim: Int) -> Joint {
+  claim is_one_segment(from, result)
+
+  gap = (aim - from.x).abs()
+  step = steps.min_by(step => (step.across - gap).abs()) else panic("there are steps")
+  x = if aim < from.x { from.x - step.across } else { from.x + step.across }
+  Joint { x, y: from.y + step.up }
+}
+
+spec fn is_one_segment(lower: Joint, upper: Joint) -> Bool {
+  across = upper.x - lower.x
+  up = upper.y - lower.y
+  across * across + up * up == segment_length * segment_length and 0 < up <= segment_length
+}
+
+// The joints run from the tail to the neck.
+pub type Spine { pub readonly joints: List<Joint> }
+  claim @joints.size >= 1 and @joints[0] == Joint { x: 0, y: 0 }
+  claim every i in 1..@joints.size { is_one_segment(@joints[i - 1], @joints[i]) }
+
+pub fn Spine.height(self) -> Int { @joints[@joints.size - 1].y }
+
+// Swaying may cost this much height in all. It's less than a segment, so no place is lost by it.
+const max_sway_loss = 880
+
+// Builds one segment for each of `aims`, which is the x that the pose wants for its upper joint.
+// No joint strays more than `reach` to either side. Only the idlest may crouch.
+pub fn Spine.new(aims: [Int], reach: Size, standing: Standing) -> Spine {
+  claim result.joints.size == aims.size + 1
+  claim every joint in result.joints { -reach <= joint.x <= reach }
+  claim result.height() <= aims.size * segment_length
+  claim if standing != :idlest { result.height() > (aims.size - 1) * segment_length }
+
+  var top = Joint { x: 0, y: 0 }
+  var joints: List<Joint> = [top]
+  for index, aim in aims {
+    invariant joints.size == index + 1 and joints[index] == top
+    invariant joints[0] == Joint { x: 0, y: 0 }
+    invariant every i in 1..joints.size { is_one_segment(joints[i - 1], joints[i]) }
+    invariant every joint in joints { -reach <= joint.x <= reach }
+    invariant top.y <= index * segment_length
+    invariant standing == :idlest or top.y >= index * segment_length - max_sway_loss
+
+    posed = step_toward(top, aim)
+    loss = (index + 1) * segment_length - posed.y
+    is_allowed = posed.x.abs() <= reach and (standing == :idlest or loss <= max_sway_loss)
+    top = if is_allowed { posed } else { Joint { x: top.x, y: top.y + segment_length } }
+    joints.push(top)
+  }
+
+  Spine { joints }
+}
+
+// Whoever did more stands taller, whatever poses the two of them strike.
+pub proof fn ranking_survives_posing(
+  my_aims: [Int],
+  your_aims: [Int],
+  my_reach: Size,
+  your_reach: Size,
+  everyone: [Size],
+) {
+  require everyone.has(my_aims.size), everyone.has(your_aims.size), my_aims.size > your_aims.size
+
+  claim Spine.new(my_aims, my_reach, household.standing(my_aims.size, everyone)).height()
+    > Spine.new(your_aims, your_reach, household.standing(your_aims.size, everyone)).height()
+}
