@@ -1,0 +1,43 @@
+// Decides how much foliage a lapse grows. It goes by the square of the lapse, so that a night's
+// sleep is a bud and a lost week is a thicket.
+import ./household { Lapse }
+
+// The number of pieces, of leaf or bark, that make a whole shrub.
+pub const shrub_pieces = 170
+
+// How much idleness grows one shrub, in square seconds.
+pub type Scale = i128 where it > 0
+
+// Besides its full-grown pieces, a joint has a bud, which has grown `bud / scale` of the way to
+// being another. So even one more second adds something.
+pub data Foliage { pieces: i128, bud: i128 }
+
+pub fn grow(lapse: Lapse, scale: Scale) -> Foliage {
+  claim result.pieces * scale + result.bud == shrub_pieces * lapse * lapse
+  claim result.pieces >= 0 and 0 <= result.bud < scale
+
+  amount = shrub_pieces * i128(lapse) * lapse
+  Foliage { pieces: amount / scale, bud: amount % scale }
+}
+
+pub proof fn a_longer_lapse_grows_more(shorter: Lapse, longer: Lapse, scale: Scale) {
+  require shorter < longer
+
+  claim grow(longer, scale).pieces >= grow(shorter, scale).pieces
+  claim grow(longer, scale).pieces > grow(shorter, scale).pieces
+    or grow(longer, scale).bud > grow(shorter, scale).bud
+}
+
+pub fn idleness(lapses: [Lapse]) -> i128 { lapses.sum(lapse => i128(lapse) * lapse) }
+
+// Chooses one scale for a whole poster, given the `idleness` of everyone and of just the idlest.
+// The idlest get a whole shrub each if they can. But nobody gets more than two, and a household
+// that's always busy keeps its stripes.
+pub fn choose_scale(span: Lapse, everyone: [i128], idlest: [i128]) -> Scale {
+  require span > 0
+
+  whole_span = idleness([span])
+  wanted = idlest.min() else return whole_span
+  leafiest = everyone.max() else panic("the idlest are among everyone")
+  max(wanted, max((leafiest + 1) / 2, whole_span / 12))
+}
