@@ -41,3 +41,12 @@ pub fn choose_scale(span: Lapse, everyone: [i128], idlest: [i128]) -> Scale {
   leafiest = everyone.max() else panic("the idlest are among everyone")
   max(wanted, max((leafiest + 1) / 2, whole_span / 12))
 }
+
+// How far from its joint a piece sprouts, in the poster's units. Pieces are numbered from 0, and
+// each has the same area to itself.
+pub fn distance(piece: i128) -> F64 { 14 + 7.6 * F64(max(piece - 1, 0)).sqrt() }
+
+pub const leaf_length = 50.0
+
+// How far from its joint a clump of this many pieces reaches.
+pub fn radius(pieces: i128) -> F64 { distance(pieces) + leaf_length }

@@ -1,0 +1,145 @@
+// Lines the household up for its portrait: who stands where, in what pose, and with how much room.
+// Lengths are in the poster's units, with y running down.
+import math { pi }
+import random
+import unicode/wrapping
+import ./columns { Column }
+import ./crayon { Point, point }
+import ./growth
+import ./household { Member, Standing }
+import ./lettering
+import ./log { Log }
+import ./spine { Spine, segment_length }
+
+pub const name_size = 34.0
+pub const name_row_height = 54.0
+pub const face_radius = 44.0
+
+const max_segment = 96.0
+const max_body = 940.0
+const min_body = 260.0
+const headroom = 490.0  // For the title, and then antennae, a crown and a face.
+const tail_clearance = 62.0
+const max_sway = 46.0
+const crouch_height = 110.0
+const crouch_reach = 74.0
+const min_poster_width = 1100
+const side_margin = 80
+
+// `joints` run from the tail to the neck.
+pub data Figure {
+  member: Member,
+  standing: Standing,
+  column: Column,
+  name_rows: List<Text>,
+  joints: List<Point>,
+}
+
+// The figures are in order from left to right, and `segment` is the length of every segment.
+pub data Lineup {
+  figures: List<Figure>,
+  scale: growth.Scale,
+  segment: F64,
+  width: Int,
+  ground: F64,
+}
+
+pub fn Figure.face(self) -> Point { @joints[@joints.size - 1] - point(0, face_radius * 0.9) }
+
+// The keenest get the middle, and the others fall in on alternate sides.
+fn seating(members: [Member]) -> List<Member> {
+  var seats = Deque<Member>()
+  for place, member in members.sorted_by(member => -member.deeds.size) {
+    if (members.size - place) % 2 == 1 { seats.push_back(member) } else { seats.push_front(member) }
+  }
+
+  seats.map(member => member)
+}
+
+// Returns the x of each joint above the tail, in an S-curve that costs about half a segment.
+fn swaying(count: Size, segment: F64, edit dice: random.Rng) -> List<F64> {
+  body = F64(count) * segment
+  turn = pi * (1.4 + 0.9 * dice.float())
+  side = if dice.chance(0.5) { 1.0 } else { -1.0 }
+  sway = min(min((2 * body * segment).sqrt(), body * 0.4) / turn, max_sway - 6)
+  List.filled_by(count, i => side * sway * (turn * F64(i + 1) / F64(count)).sin())
+}
+
+// The same for the idlest, who folds up like a carpenter's rule to fit in a shrub.
+fn crouching(count: Size, segment: F64) -> List<F64> {
+  rise = min(crouch_height / F64(max(count, 1)), segment * 0.9)
+  var stride = (segment * segment - rise * rise).sqrt(), x = 0.0
+  var aims = List<F64>()
+  for _ in 0..count {
+    if (x + stride).abs() > crouch_reach - 6 and x * stride > 0 { stride = -stride }
+    x = (x + stride).clamp(6 - crouch_reach, crouch_reach - 6)
+    aims.push(x)
+  }
+
+  aims
+}
+
+fn whole(length: F64) -> Int { length.round().to_int() else panic("a length is finite") }
+
+fn pose(
+  count: Size,
+  standing: Standing,
+  segment: F64,
+  tail: Point,
+  edit dice: random.Rng,
+) -> List<Point> {
+  (aims, reach) = match standing {
+    :idlest => (crouching(count, segment), crouch_reach)
+    :winner | :keen => (swaying(count, segment, edit dice), max_sway)
+  }
+
+  unit = segment / F64(segment_length)
+  posed = Spine.new(aims.map(x => whole(x / unit)), whole(reach / unit), standing)
+  posed.joints.map(joint => tail + point(F64(joint.x), -F64(joint.y)) * unit)
+}
+
+fn name_rows(name: Str) -> List<Text> {
+  wrapping.at_spaces(name, 260, word => lettering.width_of(word, name_size))
+}
+
+// A column widens for a long name, and for the foliage of a long lapse.
+fn column_width(member: Member, standing: Standing, scale: growth.Scale) -> Size {
+  longest_lapse = member.lapses.max() else panic("everyone has a lapse")
+  var width = max(200, 1.6 * growth.radius(growth.grow(longest_lapse, scale).pieces))
+  if standing is :idlest { width = max(width, 340) }
+  for row in name_rows(member.name) { width = max(width, lettering.width_of(row, name_size) + 44) }
+  whole(width)
+}
+
+pub fn Lineup.new(log: Log, seed: u64) -> Lineup {
+  members = seating(log.people.map(person => Member.new(person, log.period)))
+  counts: List<Size> = members.map(member => member.deeds.size)
+  standings = counts.map(count => household.standing(count, counts))
+  idleness = members.map(member => growth.idleness(member.lapses))
+  var of_idlest = List<i128>()
+  for i, standing in standings {
+    if standing is :idlest { of_idlest.push(idleness[i]) }
+  }
+
+  scale = growth.choose_scale(log.period.end - log.period.start, idleness, of_idlest)
+
+  widths = List.filled_by(members.size, i => column_width(members[i], standings[i], scale))
+  width = max(widths.sum() + 2 * side_margin, min_poster_width)
+  most = F64(counts.max() else panic("a log has somebody in it"))
+  segment = min(max_segment, max_body / max(most, 1))
+  ground = headroom + max(most * segment, min_body) + tail_clearance
+
+  var dice = random.new(seed), figures = List<Figure>()
+  for i, column in columns.lay_out(widths, width) {
+    tail = point(column.middle(), ground - tail_clearance)
+    figures.push(Figure {
+      member: members[i],
+      standing: standings[i],
+      column,
+      name_rows: name_rows(members[i].name),
+      joints: pose(counts[i], standings[i], segment, tail, edit dice),
+    })
+  }
+
+  Lineup { figures, scale, segment, width, ground }
+}

@@ -1,0 +1,46 @@
+import ./log { Deed, Period, Person }
+
+fn person(name: Str, count: Size) -> Person {
+  Person { name, deeds: List.filled_by(count, i => Deed { at: i * i, job: "dishes" }) }
+}
+
+fn line_up(people: [Person], seed: u64 = 1) -> Lineup {
+  Lineup.new(Log { people, period: Period { start: 0, end: 86_400 } }, seed)
+}
+
+test "the keenest stands in the middle, and the idlest on the right" {
+  people = [person("a", 1), person("b", 9), person("c", 0), person("d", 5), person("e", 3)]
+  expect line_up(people).figures.map(figure => figure.member.name) == ["a", "d", "b", "e", "c"]
+  expect line_up(people[1..3]).figures.map(figure => figure.member.name) == ["b", "c"]
+}
+
+test "the idlest crouches low enough for a shrub" {
+  lineup = line_up([person("a", 40), person("b", each(1..20))])
+  expect lineup.ground - lineup.figures[1].face().y < 330
+}
+
+test "whatever the pose, segments are equal and more deeds stand taller" (
+  counts: [u8; 4],
+  seed: u64,
+) {
+  lineup = line_up(counts.map(count => person("a", count)), seed)
+  for figure in lineup.figures {
+    joints = figure.joints
+    expect joints.size == figure.member.deeds.size + 1
+    for i in 1..joints.size {
+      expect (joints[i] - joints[i - 1]).length().is_near(lineup.segment, 1e-9)
+    }
+
+    for other in lineup.figures {
+      if joints.size > other.joints.size { expect figure.face().y < other.face().y }
+    }
+  }
+}
+
+test "faces and names stay in their own columns" (people: [(Text, u8); 4], seed: u64) {
+  for figure in line_up(people.map(((name, count)) => person(name, count)), seed).figures {
+    (left, right) = (F64(figure.column.left), F64(figure.column.right))
+    expect left < figure.face().x - face_radius and figure.face().x + face_radius < right
+    expect figure.name_rows.all(row => lettering.width_of(row, name_size) < right - left)
+  }
+}
