@@ -1,0 +1,46 @@
+// Draws an insect's body, with one segment for each deed.
+import ./crayon { Point, Sheet, ink }
+import ./kinds { Palette }
+import ./lineup { Figure }
+import ./log
+
+pub const half_width = 19.0
+
+// Shorter segments than this have no room for an outline each, and are drawn as plain bands.
+const min_outlined = 12.0
+
+// A segment is pinched at each end, like bamboo.
+fn outline(lower: Point, upper: Point) -> List<Point> {
+  along = upper - lower
+  across = crayon.point(-along.y, along.x) * (half_width / along.length())
+  profile = [(0.0, 0.62), (0.2, 0.95), (0.5, 1.0), (0.8, 0.95), (1.0, 0.62)]
+  profile.map(((t, bulge)) => lower + along * t + across * bulge)
+    + profile.reversed().map(((t, bulge)) => lower + along * t - across * bulge)
+}
+
+// This is the one mark that doesn't wobble. It runs exactly from joint to joint.
+fn band(edit sheet: Sheet, lower: Point, upper: Point, wax: Str, width: F64) {
+  sheet.add("""
+    <line x1="{lower.x.to_fixed(5)}" y1="{lower.y.to_fixed(5)}" x2="{upper.x.to_fixed(5)}" y2="{upper.y.to_fixed(5)}"
+     stroke="{wax}" stroke-width="{crayon.number(width)}" stroke-linecap="butt"/>
+
+    """)
+}
+
+pub fn draw(edit sheet: Sheet, figure: Figure, segment: F64, palette: Palette) {
+  for index, deed in figure.member.deeds {
+    (lower, upper) = (figure.joints[index], figure.joints[index + 1])
+    wax = palette.crayon_for(deed).wax
+    job = if deed.job.is_empty() { deed.kind } else { deed.job }
+    sheet.group("segment", "{figure.member.name}, {log.date_of(deed.at)}: {job}", (edit inner) => {
+      if segment < min_outlined {
+        band(edit inner, lower, upper, wax, 2 * half_width + inner.between(-5, 1))
+      } else {
+        shape = outline(lower, upper)
+        inner.color_in(shape, wax, 4.5)
+        band(edit inner, lower, upper, wax, 7)
+        inner.curve(shape + shape[..1], ink, 2.8)
+      }
+    })
+  }
+}

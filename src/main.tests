@@ -1,0 +1,51 @@
+// These tests run the real main on a simulated machine.
+import server/scenarios { CommandResult, read_file, run_command, write_file }
+
+const chores = "when,who,what\n2027-01-04,Mum,bins\n,Dad,\n"
+
+fn with_tool(scene: fn()) {
+  scenarios.run(main, autostart: false, files: [("log.csv", chores)], scene)
+}
+
+fn refusal(message: Str) -> CommandResult {
+  CommandResult { exit_code: 1, stderr: "stick-portrait: {message}\n" }
+}
+
+test "the same poster is printed or saved, from a file or standard input" with scenarios {
+  with_tool(() => {
+    printed = run_command("log.csv")
+    expect printed.exit_code == 0 and printed.stdout.starts_with("<svg ")
+    expect run_command("-", input: chores) == printed
+    expect run_command("log.csv -o poster.svg") == CommandResult {}
+    expect read_file("poster.svg") == printed.stdout
+  })
+}
+
+test "the title and the seed can be chosen" with scenarios {
+  with_tool(() => {
+    expect run_command("log.csv --title Us").stdout.contains("<title>Us</title>")
+    expect run_command("log.csv --seed 2").stdout != run_command("log.csv").stdout
+  })
+}
+
+test "the log is never overwritten" with scenarios {
+  with_tool(() => {
+    expect run_command("log.csv -o ./log.csv") == refusal("--out is the log itself")
+    expect read_file("log.csv") == chores
+  })
+}
+
+test "a bad log is explained, and last week's poster is kept" with scenarios {
+  with_tool(() => {
+    write_file("poster.svg", "last week")
+    expect run_command("- -o poster.svg", input: chores + "soon,Dad,bins\n")
+      == refusal("line 4: expected a time like 2027-01-04 or 2027-01-04 18:30, not soon")
+    expect read_file("poster.svg") == "last week"
+
+    expect run_command("-", input: "when,name,what\n")
+      == refusal("the first line must name the columns when,who,what, but has no who")
+    expect run_command("absent.csv") == refusal("\"absent.csv\": no such file or folder")
+    write_file("latin.csv", [0xe9])
+    expect run_command("latin.csv") == refusal("the log isn't UTF-8 text")
+  })
+}

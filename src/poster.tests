@@ -1,0 +1,83 @@
+// These tests read the finished SVG, and compare it with the log's own lines.
+
+table Who | spelled: Str {
+  mum     | "Mum"
+  dad     | "Dad"
+  zoe     | "Zoë"
+  misaki  | "美咲"
+}
+
+table Job | wax: Str {
+  dishes  | "#2a6fdb"
+  cooking | "#e5312b"
+  laundry | "#8a3fc4"
+}
+
+type Day = Int where 1 <= it <= 28
+data Row { day: Day, who: Who, job: Job }
+
+fn date(day: Day) -> Text { "2027-02-{day.zero_pad(2)}" }
+
+// Everyone is in the log, which always covers the whole of February.
+fn poster_of(rows: [Row], seed: u64 = 1) -> Text {
+  var text = "when,who,what\n"
+  for who in Who.all {
+    text.add("{date(1)},{who.spelled},\n{date(28)},{who.spelled},\n")
+  }
+
+  for row in rows {
+    text.add("{date(row.day)},{row.who.spelled},{row.job.name}\n")
+  }
+
+  paint(log.parse(text), "Us", seed)
+}
+
+data Group { title: Text, marks: Text }
+
+fn between(text: Str, opening: Str, closing: Str) -> Text {
+  (_, some(rest)) = text.cut_text(opening) else panic("{opening} is missing")
+  rest.cut_text(closing).0
+}
+
+fn groups(svg: Str, class: Str) -> List<Group> {
+  svg.split_text("<g class=\"{class}\">").list()[1..].map(part => Group {
+    title: between(part, "<title>", "</title>"),
+    marks: between(part, "</title>", "</g>"),
+  })
+}
+
+fn end_of(segment: Group, end: Int) -> crayon.Point {
+  x = between(segment.marks, " x{end}=\"", "\"").to_float() else panic("x is a number")
+  y = between(segment.marks, " y{end}=\"", "\"").to_float() else panic("y is a number")
+  point(x, y)
+}
+
+fn length_of(segment: Group) -> F64 { (end_of(segment, 2) - end_of(segment, 1)).length() }
+
+fn check_segments(rows: [Row], seed: u64) {
+  all = groups(poster_of(rows, seed), "segment")
+  expect all.size == rows.size
+  for segment in all { expect length_of(segment).is_near(length_of(all[0]), 1e-4) }
+
+  for who in Who.all {
+    drawn = all.filter(segment => segment.title.starts_with(who.spelled))
+    done = rows.filter(row => row.who == who).sorted_by(row => row.day)
+    expect drawn.map(segment => segment.title)
+      == done.map(row => "{who.spelled}, {date(row.day)}: {row.job.name}")
+    for i, segment in drawn {
+      expect between(between(segment.marks, "<line", "/>"), "stroke=\"", "\"") == done[i].job.wax
+      expect end_of(segment, 2).y < end_of(segment, 1).y
+      if i > 0 { expect end_of(segment, 1) == end_of(drawn[i - 1], 2) }
+    }
+  }
+}
+
+test "segments match the log from tail to head, and are equally long" (rows: List<Row>, seed: u64) {
+  check_segments(rows, seed)
+}
+
+test "so do the thin bands of a long log" {
+  rows =
+    List.filled_by(400, i => Row { day: 1 + i % 28, who: Who.all[i % 7 % 4], job: Job.all[i % 3] })
+  check_segments(rows, 1)
+}
