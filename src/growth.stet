@@ -44,7 +44,7 @@ pub fn choose_scale(span: Lapse, everyone: [i128], idlest: [i128]) -> Scale {
 
 // How far from its joint a piece sprouts, in the poster's units. Pieces are numbered from 0, and
 // each has the same area to itself.
-pub fn distance(piece: i128) -> F64 { 14 + 7.6 * F64(max(piece - 1, 0)).sqrt() }
+pub fn distance(piece: i128) -> F64 { 10 + 7.9 * F64(max(piece - 2, 0)).sqrt() }
 
 pub const leaf_length = 50.0
 

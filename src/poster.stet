@@ -1,6 +1,7 @@
 // Paints the poster from back to front. Faces and names come last, so that nothing can cover them.
 import ./body
 import ./crayon { Sheet, ink, point }
+import ./foliage
 import ./kinds { Palette }
 import ./lettering
 import ./lineup { Figure, Lineup, name_row_height, name_size }
@@ -31,7 +32,10 @@ pub fn paint(log: Log, title: Str, seed: u64) -> Text {
   bottom = lineup.ground + names_below_ground + F64(name_rows) * name_row_height + 30
 
   var sheet = Sheet.new(seed)
+  foliage.define_pieces(edit sheet)
+  for figure in lineup.figures { foliage.draw(edit sheet, lineup, figure, :behind) }
   for figure in lineup.figures { body.draw(edit sheet, figure, lineup.segment, palette) }
+  for figure in lineup.figures { foliage.draw(edit sheet, lineup, figure, :in_front) }
   for figure in lineup.figures { caption(edit sheet, figure, lineup.ground) }
   sheet.finish(title, lineup.width, bottom.ceil().to_int() else panic("a length is finite"))
 }

@@ -81,3 +81,36 @@ test "so do the thin bands of a long log" {
     List.filled_by(400, i => Row { day: 1 + i % 28, who: Who.all[i % 7 % 4], job: Job.all[i % 3] })
   check_segments(rows, 1)
 }
+
+// Returns the area of the foliage at each of a person's joints, in full-grown pieces.
+fn foliage_areas(svg: Str, who: Who, joints: Size) -> List<F64> {
+  var areas = List.filled(joints, 0.0)
+  clumps = groups(svg, "foliage").filter(clump => clump.title.starts_with(who.spelled))
+  for index, clump in clumps {
+    for piece in clump.marks.split_text("<use ").list()[1..] {
+      size = between(piece, "scale(", ")").to_float() else panic("a scale is a number")
+      areas[index % joints] += size * size
+    }
+  }
+
+  areas
+}
+
+test "a longer lapse is drawn with more foliage, whoever it belongs to" (rows: List<Row>) {
+  svg = poster_of(rows)
+  var joints = List<(Int, F64)>()
+  for who in Who.all {
+    noons = rows.filter(row => row.who == who).map(row => row.day * 24 - 12).sorted()
+    hours: List<Int> = [0] + noons + [28 * 24]
+    for i, area in foliage_areas(svg, who, noons.size + 1) {
+      joints.push((hours[i + 1] - hours[i], area))
+    }
+  }
+
+  for (lapse, area) in joints {
+    expect (area > 0) == (lapse > 0)
+    for (other_lapse, other_area) in joints {
+      if lapse > other_lapse { expect area > other_area }
+    }
+  }
+}
