@@ -19,6 +19,11 @@ pub fn oval(center: Point, half_width: F64, half_height: F64) -> List<Point> {
   List.filled_by(12, i => center + heading(tau * F64(i) / 12).times(point(half_width, half_height)))
 }
 
+// Places a drawing's points around `origin`. With a `side` of -1, it's mirrored.
+pub fn around(origin: Point, side: F64, points: [(F64, F64)]) -> List<Point> {
+  points.map(((x, y)) => origin + point(x * side, y))
+}
+
 pub fn number(value: F64) -> Text { "{value.round_to(1)}" }
 pub fn pair(at: Point) -> Text { "{number(at.x)} {number(at.y)}" }
 

@@ -1,6 +1,7 @@
 // Paints the poster from back to front. Faces and names come last, so that nothing can cover them.
 import ./body
 import ./crayon { Sheet, ink, point }
+import ./face
 import ./foliage
 import ./kinds { Palette }
 import ./lettering
@@ -17,10 +18,20 @@ fn caption(edit sheet: Sheet, figure: Figure, ground: F64) {
       lettering.write(edit inner, row, at, name_size, ink)
       at.y += name_row_height
     }
-  })
 
-  tally = figure.member.deeds.size.with_noun("chore", "chores")
-  lettering.write(edit sheet, tally, at - point(0, 14), 19, "#6b5f58")
+    tally = figure.member.deeds.size.with_noun("chore", "chores")
+    lettering.write(edit inner, tally, at - point(0, 14), 19, "#6b5f58")
+  })
+}
+
+fn draw_faces(edit sheet: Sheet, lineup: Lineup) {
+  tallest =
+    lineup.figures.max_by(figure => figure.joints.size) else panic("a log has somebody in it")
+  for seat, figure in lineup.figures {
+    sheet.group("face", figure.member.name, (edit inner) => {
+      face.draw(edit inner, figure, tallest.face(), seat)
+    })
+  }
 }
 
 // Returns an SVG file. The seed chooses the poses and the wobbles.
@@ -36,6 +47,8 @@ pub fn paint(log: Log, title: Str, seed: u64) -> Text {
   for figure in lineup.figures { foliage.draw(edit sheet, lineup, figure, :behind) }
   for figure in lineup.figures { body.draw(edit sheet, figure, lineup.segment, palette) }
   for figure in lineup.figures { foliage.draw(edit sheet, lineup, figure, :in_front) }
+  for figure in lineup.figures { face.draw_antennae(edit sheet, figure) }
+  draw_faces(edit sheet, lineup)
   for figure in lineup.figures { caption(edit sheet, figure, lineup.ground) }
   sheet.finish(title, lineup.width, bottom.ceil().to_int() else panic("a length is finite"))
 }

@@ -114,3 +114,17 @@ test "a longer lapse is drawn with more foliage, whoever it belongs to" (rows: L
     }
   }
 }
+
+test "everyone has a face and a name, and nothing is painted after them" (rows: List<Row>) {
+  svg = poster_of(rows)
+  everyone = Who.all.map(who => "{who.spelled}").sorted()
+  expect groups(svg, "face").map(face => face.title).sorted() == everyone
+  expect groups(svg, "name").map(name => name.title).sorted() == everyone
+
+  rest = between(svg, "<g class=\"face\">", "</svg>")
+  for part in rest.split_text("</g>\n").list()[1..] {
+    expect part == ""
+      or part.starts_with("<g class=\"face\">")
+      or part.starts_with("<g class=\"name\">")
+  }
+}
