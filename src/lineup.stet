@@ -44,7 +44,8 @@ pub data Lineup {
   ground: F64,
 }
 
-pub fn Figure.face(self) -> Point { @joints[@joints.size - 1] - point(0, face_radius * 0.9) }
+pub fn Figure.neck(self) -> Point { @joints[@joints.size - 1] }
+pub fn Figure.face(self) -> Point { @neck() - point(0, face_radius * 0.9) }
 
 // The keenest get the middle, and the others fall in on alternate sides.
 fn seating(members: [Member]) -> List<Member> {

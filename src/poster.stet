@@ -5,6 +5,7 @@ import ./face
 import ./foliage
 import ./kinds { Palette }
 import ./lettering
+import ./limbs
 import ./lineup { Figure, Lineup, name_row_height, name_size }
 import ./log { Log }
 
@@ -45,6 +46,7 @@ pub fn paint(log: Log, title: Str, seed: u64) -> Text {
   var sheet = Sheet.new(seed)
   foliage.define_pieces(edit sheet)
   for figure in lineup.figures { foliage.draw(edit sheet, lineup, figure, :behind) }
+  for seat in 0..lineup.figures.size { limbs.draw(edit sheet, lineup, seat) }
   for figure in lineup.figures { body.draw(edit sheet, figure, lineup.segment, palette) }
   for figure in lineup.figures { foliage.draw(edit sheet, lineup, figure, :in_front) }
   for figure in lineup.figures { face.draw_antennae(edit sheet, figure) }

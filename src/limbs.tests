@@ -1,0 +1,33 @@
+import ./log
+
+fn line_up(counts: [Size]) -> Lineup {
+  var text = "when,who,what\n"
+  for who, count in counts { text.add("2027-01-04,{who},dishes\n".repeat(count)) }
+  Lineup.new(log.parse(text), 1)
+}
+
+fn limbs_of(lineup: Lineup, seat: Int) -> Text {
+  var sheet = Sheet.new(1)
+  draw(edit sheet, lineup, seat)
+  sheet.finish("", 1, 1)
+}
+
+test "a point on the spine is found at any height, and stops at the ends" {
+  figure = line_up([5]).figures[0]
+  expect spine_at(figure, 1e6) == figure.joints[0]
+  expect spine_at(figure, -1e6) == figure.neck()
+  expect (spine_at(figure, figure.joints[2].y) - figure.joints[2]).length() < 1e-9
+}
+
+test "an insect has six legs, whoever its neighbors are" {
+  lineup = line_up([each(1, 7, 8), each(2, 8, 300), 8])
+  for seat, figure in lineup.figures {
+    legs = limbs_of(lineup, seat).count("stroke-width=\"{limb_width}\"")
+    expect legs == if figure.standing is :idlest { 0 } else { 6 }
+  }
+}
+
+test "the runner-up elbows the winner, and nobody elbows a shrub" {
+  expect limbs_of(line_up([9, 5, 1]), 0).contains("#ffd21f")
+  expect not limbs_of(line_up([9, 1]), 0).contains("#ffd21f")
+}
