@@ -1,6 +1,7 @@
 // Draws faces and antennae.
 import ./crayon { Point, Sheet, around, ink, oval, paper, point }
 import ./lineup { Figure, face_radius }
+import ./prize
 
 const skin = "#e3d56a"
 const eyelid = "#8fbf4a"
@@ -79,8 +80,9 @@ pub fn draw(edit sheet: Sheet, figure: Figure, rival: Point, seat: Int) {
   head = oval(center, face_radius - 2, face_radius - 4)
   sheet.color_in(head, skin, 5)
   sheet.ring(head, ink, 3.5)
-
   is_winner = figure.standing is :winner
+  if is_winner { prize.draw_crown(edit sheet, center) }
+
   gaze = if is_winner { point(0, 0.2) } else { (rival - center).normalize_or_zero() }
   for side in [-1.0, 1.0] {
     sheet.scribble(oval(center + point(30 * side, 13), 8, 6), "#f47c7c", 3)

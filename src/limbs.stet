@@ -3,6 +3,7 @@ import math { tau }
 import ./body
 import ./crayon { Point, Sheet, around, heading, point }
 import ./lineup { Figure, Lineup, face_radius }
+import ./prize
 
 const limb_wax = "#4a3424"
 const limb_width = 5.5
@@ -97,6 +98,12 @@ pub fn draw(edit sheet: Sheet, lineup: Lineup, seat: Int) {
   if figure.standing is :idlest { return }
   sheet.group("limbs", figure.member.name, (edit inner) => {
     _ = draw_side(edit inner, lineup, seat, -1)
-    _ = draw_side(edit inner, lineup, seat, 1)
+    right_hand = draw_side(edit inner, lineup, seat, 1)
+    if figure.standing is :winner {
+      hand = right_hand else panic("a winner has nobody taller to elbow")
+      inner.group("prize", figure.member.name, (edit trophy) => {
+        prize.draw_plunger(edit trophy, hand)
+      })
+    }
   })
 }

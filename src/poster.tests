@@ -128,3 +128,14 @@ test "everyone has a face and a name, and nothing is painted after them" (rows: 
       or part.starts_with("<g class=\"name\">")
   }
 }
+
+fn tally(rows: [Row], who: Who) -> Int { rows.count(row => row.who == who) }
+
+fn is_winner(rows: [Row], who: Who) -> Bool {
+  rows.size > 0 and Who.all.all(other => tally(rows, other) <= tally(rows, who))
+}
+
+test "everyone who did the most gets a prize, and nobody else" (rows: List<Row>) {
+  expect groups(poster_of(rows), "prize").map(prize => prize.title).sorted()
+    == Who.all.filter(who => is_winner(rows, who)).map(who => "{who.spelled}").sorted()
+}
