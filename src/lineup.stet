@@ -14,11 +14,13 @@ import ./spine { Spine, segment_length }
 pub const name_size = 34.0
 pub const name_row_height = 54.0
 pub const face_radius = 44.0
+pub const guess_height = 480.0  // How far above the ground the idlest's label is.
+pub const title_height = 240.0
 
 const max_segment = 96.0
 const max_body = 940.0
-const min_body = 260.0
-const headroom = 490.0  // For the title, and then antennae, a crown and a face.
+const name_wrap_width = 260.0
+const headroom = 270.0  // For a face, its antennae and the prize.
 const tail_clearance = 62.0
 const max_sway = 46.0
 const crouch_height = 110.0
@@ -99,8 +101,14 @@ fn pose(
   posed.joints.map(joint => tail + point(F64(joint.x), -F64(joint.y)) * unit)
 }
 
-fn name_rows(name: Str) -> List<Text> {
-  wrapping.at_spaces(name, 260, word => lettering.width_of(word, name_size))
+fn name_rows(name: Str, standing: Standing) -> List<Text> {
+  var rows = wrapping.at_spaces(name, name_wrap_width, word => lettering.width_of(word, name_size))
+  if standing is :idlest {
+    is_short = rows.size == 1 and lettering.width_of(name, name_size) < name_wrap_width / 2
+    if is_short { rows[0].add(" (we think)") } else { rows.push("(we think)") }
+  }
+
+  rows
 }
 
 // A column widens for a long name, and for the foliage of a long lapse.
@@ -108,7 +116,10 @@ fn column_width(member: Member, standing: Standing, scale: growth.Scale) -> Size
   longest_lapse = member.lapses.max() else panic("everyone has a lapse")
   var width = max(200, 1.6 * growth.radius(growth.grow(longest_lapse, scale).pieces))
   if standing is :idlest { width = max(width, 340) }
-  for row in name_rows(member.name) { width = max(width, lettering.width_of(row, name_size) + 44) }
+  for row in name_rows(member.name, standing) {
+    width = max(width, lettering.width_of(row, name_size) + 44)
+  }
+
   whole(width)
 }
 
@@ -128,7 +139,14 @@ pub fn Lineup.new(log: Log, seed: u64) -> Lineup {
   width = max(widths.sum() + 2 * side_margin, min_poster_width)
   most = F64(counts.max() else panic("a log has somebody in it"))
   segment = min(max_segment, max_body / max(most, 1))
-  ground = headroom + max(most * segment, min_body) + tail_clearance
+  var height = headroom + most * segment + tail_clearance
+  for i, standing in standings {
+    if standing is not :idlest { continue }
+    height =
+      max(height, guess_height + F64(name_rows(members[i].name, standing).size) * name_row_height)
+  }
+
+  ground = title_height + height
 
   var dice = random.new(seed), figures = List<Figure>()
   for i, column in columns.lay_out(widths, width) {
@@ -137,7 +155,7 @@ pub fn Lineup.new(log: Log, seed: u64) -> Lineup {
       member: members[i],
       standing: standings[i],
       column,
-      name_rows: name_rows(members[i].name),
+      name_rows: name_rows(members[i].name, standings[i]),
       joints: pose(counts[i], standings[i], segment, tail, edit dice),
     })
   }

@@ -44,3 +44,10 @@ test "faces and names stay in their own columns" (people: [(Text, u8); 4], seed:
     expect figure.name_rows.all(row => lettering.width_of(row, name_size) < right - left)
   }
 }
+
+test "the idlest's label fits below the title, however long the name" {
+  lineup = line_up([person("a", 1), person("Maximilian ".repeat(each(1, 30)), 0)])
+  rows = lineup.figures[1].name_rows
+  expect rows.last() == "(we think)"
+  expect lineup.ground - guess_height - F64(rows.size) * name_row_height >= title_height
+}

@@ -119,7 +119,8 @@ test "everyone has a face and a name, and nothing is painted after them" (rows: 
   svg = poster_of(rows)
   everyone = Who.all.map(who => "{who.spelled}").sorted()
   expect groups(svg, "face").map(face => face.title).sorted() == everyone
-  expect groups(svg, "name").map(name => name.title).sorted() == everyone
+  expect groups(svg, "name").map(name => "{name.title.trim_suffix(" (we think)")}").sorted()
+    == everyone
 
   rest = between(svg, "<g class=\"face\">", "</svg>")
   for part in rest.split_text("</g>\n").list()[1..] {
@@ -138,4 +139,12 @@ fn is_winner(rows: [Row], who: Who) -> Bool {
 test "everyone who did the most gets a prize, and nobody else" (rows: List<Row>) {
   expect groups(poster_of(rows), "prize").map(prize => prize.title).sorted()
     == Who.all.filter(who => is_winner(rows, who)).map(who => "{who.spelled}").sorted()
+}
+
+test "only those who did the least are a guess" (rows: List<Row>) {
+  labels = groups(poster_of(rows), "name").map(name => name.title)
+  for who in Who.all {
+    did_least = Who.all.all(other => tally(rows, other) >= tally(rows, who))
+    expect labels.has("{who.spelled} (we think)") == (did_least and not is_winner(rows, who))
+  }
 }

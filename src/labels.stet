@@ -1,0 +1,54 @@
+// Says who everyone is. Each label stays in its owner's column.
+import ./crayon { Point, Sheet, heading, ink, point }
+import ./lettering
+import ./lineup { Figure, Lineup, guess_height, name_row_height, name_size }
+
+const below_ground = 88.0
+const arrow_wax = "#e5312b"
+
+fn write_name(edit sheet: Sheet, figure: Figure, first_baseline: F64) {
+  for index, row in figure.name_rows {
+    at = point(figure.column.middle(), first_baseline + F64(index) * name_row_height)
+    lettering.write(edit sheet, row, at, name_size, ink)
+  }
+}
+
+fn wobbly_arrow(edit sheet: Sheet, from: Point, to: Point) {
+  swerves = [0.0, 34.0, -12.0, 40.0, 2.0, 20.0, 0.0]
+  shaft = List.filled_by(swerves.size, i => from.mix(to, F64(i) / 6) + point(swerves[i], 0))
+  sheet.curve(shaft, arrow_wax, 6.5)
+  backward = (shaft[5].x - to.x).atan2(to.y - shaft[5].y)
+  sheet.lines(
+    [to + heading(backward - 0.65) * 34, to, to + heading(backward + 0.65) * 34],
+    arrow_wax,
+    6.5,
+  )
+}
+
+// Most names go under their owner's feet. The idlest's is a guess, which hangs over the shrub.
+pub fn draw(edit sheet: Sheet, figure: Figure, ground: F64) {
+  middle = figure.column.middle()
+  rows_height = F64(figure.name_rows.size) * name_row_height
+  var tally_baseline = ground + below_ground
+  if figure.standing is :idlest {
+    last_baseline = ground - guess_height
+    write_name(edit sheet, figure, last_baseline - rows_height + name_row_height)
+    wobbly_arrow(edit sheet, point(middle + 50, last_baseline + 28), figure.face() + point(26, -78))
+  } else {
+    write_name(edit sheet, figure, ground + below_ground)
+    tally_baseline += rows_height - 12
+  }
+
+  tally = figure.member.deeds.size.with_noun("chore", "chores")
+  lettering.write(edit sheet, tally, point(middle, tally_baseline), 20, "#5d524c")
+}
+
+// Returns the y where the lowest label ends.
+pub fn bottom(lineup: Lineup) -> F64 {
+  var rows = 0
+  for figure in lineup.figures {
+    if figure.standing is not :idlest { rows = max(rows, figure.name_rows.size) }
+  }
+
+  lineup.ground + below_ground + F64(rows) * name_row_height + 10
+}
