@@ -65,10 +65,17 @@ pub fn width_of(text: Str, size: F64) -> F64 {
 // Writes one line, centered on `at`, which is on its baseline. A line that the alphabet can't spell
 // is left to the viewer's fonts, and fitted to the width that `width_of` promised.
 pub fn write(edit sheet: Sheet, text: Str, at: Point, size: F64, wax: Str) {
+  write_in_colors(edit sheet, text, at, size, [wax])
+}
+
+// The same, with a change of crayon for each letter.
+pub fn write_in_colors(edit sheet: Sheet, text: Str, at: Point, size: F64, waxes: [Text]) {
+  require not waxes.is_empty()
+
   width = width_of(text, size)
   letters = spell(text) else {
     sheet.add("""
-      <text x="{number(at.x)}" y="{number(at.y)}" font-size="{number(size * 1.3)}" fill="{wax}"
+      <text x="{number(at.x)}" y="{number(at.y)}" font-size="{number(size * 1.3)}" fill="{waxes[0]}"
        textLength="{number(width)}" lengthAdjust="spacingAndGlyphs" text-anchor="middle"
        font-family="'Comic Sans MS', sans-serif" font-weight="bold">{text}</text>
 
@@ -79,7 +86,8 @@ pub fn write(edit sheet: Sheet, text: Str, at: Point, size: F64, wax: Str) {
   unit = size / baseline
   thickness = 1.2 + size * 0.115
   var left = at.x - width / 2 + letter_gap * unit / 2
-  for letter in letters {
+  for index, letter in letters {
+    wax = waxes[index % waxes.size]
     foot = point(left, at.y + sheet.between(-0.7, 0.7) * unit)
     slant = sheet.between(-0.08, 0.08)
     for stroke in letter.strokes {

@@ -8,6 +8,7 @@ import ./labels
 import ./limbs
 import ./lineup { Figure, Lineup, name_row_height, name_size }
 import ./log { Log }
+import ./scenery
 
 fn draw_faces(edit sheet: Sheet, lineup: Lineup) {
   tallest =
@@ -26,6 +27,7 @@ pub fn paint(log: Log, title: Str, seed: u64) -> Text {
   bottom = labels.bottom(lineup)
 
   var sheet = Sheet.new(seed)
+  scenery.draw(edit sheet, lineup, title, log.period)
   foliage.define_pieces(edit sheet)
   for figure in lineup.figures { foliage.draw(edit sheet, lineup, figure, :behind) }
   for seat in 0..lineup.figures.size { limbs.draw(edit sheet, lineup, seat) }
