@@ -27,6 +27,13 @@ fn band(edit sheet: Sheet, lower: Point, upper: Point, wax: Str, width: F64) {
     """)
 }
 
+pub fn draw_segment(edit sheet: Sheet, lower: Point, upper: Point, wax: Str) {
+  shape = outline(lower, upper)
+  sheet.color_in(shape, wax, 4.5)
+  band(edit sheet, lower, upper, wax, 7)
+  sheet.curve(shape + shape[..1], ink, 2.8)
+}
+
 pub fn draw(edit sheet: Sheet, figure: Figure, segment: F64, palette: Palette) {
   for index, deed in figure.member.deeds {
     (lower, upper) = (figure.joints[index], figure.joints[index + 1])
@@ -36,10 +43,7 @@ pub fn draw(edit sheet: Sheet, figure: Figure, segment: F64, palette: Palette) {
       if segment < min_outlined {
         band(edit inner, lower, upper, wax, 2 * half_width + inner.between(-5, 1))
       } else {
-        shape = outline(lower, upper)
-        inner.color_in(shape, wax, 4.5)
-        band(edit inner, lower, upper, wax, 7)
-        inner.curve(shape + shape[..1], ink, 2.8)
+        draw_segment(edit inner, lower, upper, wax)
       }
     })
   }

@@ -56,6 +56,14 @@ pub fn define_pieces(edit sheet: Sheet) {
   }
 }
 
+fn place(edit sheet: Sheet, piece: Piece, base: Point, degrees: F64, size: F64) {
+  transform = "translate({crayon.pair(base)}) rotate({crayon.number(degrees)}) scale({size})"
+  sheet.add("<use href=\"#piece-{Int(piece)}\" transform=\"{transform}\"/>\n")
+}
+
+// One leaf, lying on its side, for the key.
+pub fn draw_sample(edit sheet: Sheet, base: Point) { place(edit sheet, :leaf, base, 80, 1) }
+
 // Only the idlest has foliage in front, and so little that the segments can still be counted.
 pub type Layer = behind | in_front
 
@@ -92,10 +100,7 @@ fn draw_clump(edit sheet: Sheet, lineup: Lineup, figure: Figure, joint: Int, lay
 
     piece = Piece.all[number % Piece.all.size]
     turn = (angle + sheet.between(-0.6, 0.6) * min(0.4 + F64(number) / 12, 1.4)).to_degrees()
-    sheet.add("""
-      <use href="#piece-{Int(piece)}" transform="translate({crayon.pair(base)}) rotate({crayon.number(turn)}) scale({size})"/>
-
-      """)
+    place(edit sheet, piece, base, turn, size)
   }
 }
 

@@ -3,6 +3,7 @@ import ./body
 import ./crayon { Sheet, ink, point }
 import ./face
 import ./foliage
+import ./key
 import ./kinds { Palette }
 import ./labels
 import ./limbs
@@ -24,11 +25,11 @@ fn draw_faces(edit sheet: Sheet, lineup: Lineup) {
 pub fn paint(log: Log, title: Str, seed: u64) -> Text {
   lineup = Lineup.new(log, seed)
   palette = Palette.new(log.people.flat_map(person => person.deeds))
-  bottom = labels.bottom(lineup)
 
   var sheet = Sheet.new(seed)
-  scenery.draw(edit sheet, lineup, title, log.period)
   foliage.define_pieces(edit sheet)
+  scenery.draw(edit sheet, lineup, title, log.period)
+  bottom = key.draw(edit sheet, palette, F64(lineup.width), labels.bottom(lineup))
   for figure in lineup.figures { foliage.draw(edit sheet, lineup, figure, :behind) }
   for seat in 0..lineup.figures.size { limbs.draw(edit sheet, lineup, seat) }
   for figure in lineup.figures { body.draw(edit sheet, figure, lineup.segment, palette) }

@@ -148,3 +148,11 @@ test "only those who did the least are a guess" (rows: List<Row>) {
     expect labels.has("{who.spelled} (we think)") == (did_least and not is_winner(rows, who))
   }
 }
+
+test "the key has each kind of job in the log, in its segments' color" (rows: List<Row>) {
+  entries = groups(poster_of(rows), "key")
+  for job in Job.all {
+    expect entries.count(entry => entry.title == job.name and entry.marks.contains(job.wax))
+      == min(rows.count(row => row.job == job), 1)
+  }
+}

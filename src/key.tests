@@ -1,0 +1,14 @@
+import ./log { Deed }
+
+test "every entry is in one row, in order, and no row is too wide" (jobs: List<Text>) {
+  all = entries(Palette.new(jobs.map(job => Deed { at: 0, job })))
+  filled = rows(all, 980)
+  expect filled.flat_map(row => row) == all
+  expect filled.all(row => row.sum(entry => entry.width()) <= 980)
+}
+
+test "a long job is cut short" {
+  palette = Palette.new([Deed { at: 0, job: "looked everywhere for the television remote" }])
+  expect entries(palette).map(entry => entry.label)
+    == ["looked everywhere for the...", "doing nothing"]
+}
