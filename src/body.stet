@@ -4,7 +4,7 @@ import ./kinds { Palette }
 import ./lineup { Figure }
 import ./log
 
-pub const half_width = 19.0
+pub const half_width = 17.0
 
 // Shorter segments than this have no room for an outline each, and are drawn as plain bands.
 const min_outlined = 12.0

@@ -110,7 +110,7 @@ pub fn Sheet.scribble(edit self, outline: [Point], wax: Str, width: F64) {
   var turns = List<Point>()
   while span_at(outline, normal, level) is some((left, right)) {
     turns.push(@near(if turns.size % 2 == 0 { left } else { right }, width * 0.45))
-    level += width * @between(0.45, 0.95)
+    level += width * @between(0.7, 1.55)
   }
 
   if turns.size > 1 { @stroke(corners(turns), wax, width) }
@@ -123,7 +123,7 @@ pub fn Sheet.fill(edit self, outline: [Point], wax: Str, opacity: F64 = 1) {
 // Colors a shape in, so that it hides what's behind it.
 pub fn Sheet.color_in(edit self, outline: [Point], wax: Str, width: F64) {
   @fill(outline, paper)
-  @fill(outline, wax, 0.6)
+  @fill(outline, wax, 0.55)
   @scribble(outline, wax, width)
 }
 
@@ -142,10 +142,10 @@ pub fn Sheet.finish(self, title: Str, width: Int, height: Int) -> Text {
     <svg xmlns="http://www.w3.org/2000/svg" viewBox="0 0 {width} {height}">
     <title>{title}</title>
     <filter id="wax" filterUnits="userSpaceOnUse" x="0" y="0" width="{width}" height="{height}">
-    <feTurbulence type="fractalNoise" baseFrequency="0.13" numOctaves="2" result="bumps"/>
-    <feDisplacementMap in="SourceGraphic" in2="bumps" scale="3.5" xChannelSelector="R" yChannelSelector="G" result="rough"/>
-    <feTurbulence type="fractalNoise" baseFrequency="0.42 0.6" numOctaves="2" seed="7"/>
-    <feColorMatrix values="0 0 0 0 0 0 0 0 0 0 0 0 0 0 0 0 0 0 -4 3"/>
+    <feTurbulence type="fractalNoise" baseFrequency="0.09" numOctaves="2" result="bumps"/>
+    <feDisplacementMap in="SourceGraphic" in2="bumps" scale="3" xChannelSelector="R" yChannelSelector="G" result="rough"/>
+    <feTurbulence type="fractalNoise" baseFrequency="0.3 0.62" numOctaves="2" seed="7"/>
+    <feColorMatrix values="0 0 0 0 0 0 0 0 0 0 0 0 0 0 0 0 0 0 -3.4 2.75"/>
     <feComposite in="rough" operator="in"/>
     </filter>
     <rect width="{width}" height="{height}" fill="{paper}"/>

@@ -4,7 +4,7 @@ import ./lineup { Figure, face_radius }
 import ./prize
 
 const skin = "#e3d56a"
-const eyelid = "#8fbf4a"
+const antenna_tip = "#e5312b"
 
 fn eye(edit sheet: Sheet, center: Point, radius: F64, gaze: Point) {
   white = oval(center, radius, radius * 1.1)
@@ -17,14 +17,14 @@ fn eye(edit sheet: Sheet, center: Point, radius: F64, gaze: Point) {
 pub fn draw_antennae(edit sheet: Sheet, figure: Figure) {
   for side in [-1.0, 1.0] {
     if figure.standing is :idlest {
-      droop = around(figure.face(), side, [(12, -16), (26, -62), (58, -70), (76, -38)])
+      droop = around(figure.face(), side, [(14, -24), (30, -70), (62, -78), (82, -44)])
       sheet.curve(droop, ink, 4)
-      sheet.dot(droop[3], ink, 11)
+      sheet.dot(droop[3], antenna_tip, 13)
     } else {
       stalk = around(figure.face(), side, [(16, -30), (32, -78), (27, -128), (35, -180)])
         .map(at => sheet.near(at, 4))
       sheet.curve(stalk, ink, 4)
-      sheet.dot(stalk[3], "#e5312b", 15)
+      sheet.dot(stalk[3], antenna_tip, 15)
       sheet.curve(around(stalk[3], side, [(14, -10), (18, 2), (14, 14)]), ink, 2)
       sheet.curve(around(stalk[3], side, [(23, -7), (26, 2), (23, 10)]), ink, 2)
     }
@@ -34,10 +34,10 @@ pub fn draw_antennae(edit sheet: Sheet, figure: Figure) {
 // All that shows of the idlest is a pair of sleepy eyes.
 fn draw_lurker(edit sheet: Sheet, center: Point) {
   for side in [-1.0, 1.0] {
-    socket = center + point(21 * side, 0)
-    eye(edit sheet, socket, 20, point(-0.7, 0.5))
-    lid = around(socket, 1, [(-20, -4), (-15, -15), (0, -22), (15, -15), (20, -4)])
-    sheet.color_in(lid, eyelid, 3)
+    socket = center + point(26 * side, 0)
+    eye(edit sheet, socket, 25, point(-0.7, 0.5))
+    lid = around(socket, 1, [(-24, -10), (-15, -22), (0, -27), (15, -22), (24, -10)])
+    sheet.color_in(lid, skin, 3)
     sheet.ring(lid, ink, 3)
   }
 }

@@ -28,10 +28,10 @@ fn entries(palette: Palette) -> List<Entry> {
   all
 }
 
-// Uses as few rows as will do, and fills them about equally.
+// Fills the rows about equally. Planning for a tenth to spare avoids a last row of one entry.
 fn rows(all: [Entry], room: F64) -> List<List<Entry>> {
   total = all.sum(entry => entry.width())
-  even_share = total / (total / room).ceil()
+  even_share = total / (total / (0.9 * room)).ceil()
   var filled = List<List<Entry>>(), used = room
   for entry in all {
     if used >= even_share or used + entry.width() > room {

@@ -33,7 +33,11 @@ pub fn draw(edit sheet: Sheet, figure: Figure, ground: F64) {
   if figure.standing is :idlest {
     last_baseline = ground - guess_height
     write_name(edit sheet, figure, last_baseline - rows_height + name_row_height)
-    wobbly_arrow(edit sheet, point(middle + 50, last_baseline + 28), figure.face() + point(26, -78))
+    wobbly_arrow(
+      edit sheet,
+      point(middle + 50, last_baseline + 28),
+      figure.face() + point(14, -118),
+    )
   } else {
     write_name(edit sheet, figure, ground + below_ground)
     tally_baseline += rows_height - 12
@@ -50,5 +54,5 @@ pub fn bottom(lineup: Lineup) -> F64 {
     if figure.standing is not :idlest { rows = max(rows, figure.name_rows.size) }
   }
 
-  lineup.ground + below_ground + F64(rows) * name_row_height + 10
+  lineup.ground + below_ground + F64(rows) * name_row_height + 22
 }

@@ -5,7 +5,7 @@ import ./crayon { Point, Sheet, number, point }
 
 // These are in the alphabet's units.
 const letter_gap = 3.4
-const space_width = 3.0
+const space_width = 4.6
 const font_column_width = 11.0
 
 data Stroke { points: List<Point>, is_curved: Bool }

@@ -32,9 +32,9 @@ fn limb(edit sheet: Sheet, root: Point, bend: Point, tip: Point) {
 
 fn stand(edit sheet: Sheet, figure: Figure, side: F64, ground: F64) {
   tail = figure.joints[0]
-  hip = spine_at(figure, tail.y - min(0.25 * (tail.y - figure.neck().y), 130))
-  knee = sheet.near(point(tail.x + 70 * side, max(hip.y, tail.y - 100) - 6), 7)
-  limb(edit sheet, hip, knee, point(tail.x + 48 * side, ground - 4))
+  hip = spine_at(figure, tail.y - min(0.25 * (tail.y - figure.neck().y), 80))
+  knee = sheet.near(point(hip.x + 72 * side, hip.y - 30), 7)
+  limb(edit sheet, hip, knee, point(tail.x + 52 * side, ground - 4))
 }
 
 fn hand_on_hip(edit sheet: Sheet, figure: Figure, side: F64) {

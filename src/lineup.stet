@@ -14,7 +14,7 @@ import ./spine { Spine, segment_length }
 pub const name_size = 34.0
 pub const name_row_height = 54.0
 pub const face_radius = 44.0
-pub const guess_height = 480.0  // How far above the ground the idlest's label is.
+pub const guess_height = 520.0  // How far above the ground the idlest's label is.
 pub const title_height = 240.0
 
 const max_segment = 96.0
