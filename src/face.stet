@@ -31,8 +31,9 @@ pub fn draw_antennae(edit sheet: Sheet, figure: Figure) {
   }
 }
 
-// All that shows of the idlest is a pair of sleepy eyes.
+// The idlest's head has gone as green as the shrub, so all that shows is a pair of sleepy eyes.
 fn draw_lurker(edit sheet: Sheet, center: Point) {
+  sheet.color_in(oval(center, face_radius + 6, face_radius - 2), "#2f9142", 6)
   for side in [-1.0, 1.0] {
     socket = center + point(26 * side, 0)
     eye(edit sheet, socket, 25, point(-0.7, 0.5))

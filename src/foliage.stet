@@ -88,8 +88,9 @@ fn draw_clump(edit sheet: Sheet, lineup: Lineup, figure: Figure, joint: Int, lay
   foliage = growth.grow(figure.member.lapses[joint], lineup.scale)
   root = figure.joints[joint]
 
-  // A big clump grows up from a low joint, and not into the ground.
-  center = point(root.x, min(root.y, lineup.ground - 0.78 * growth.radius(foliage.pieces)))
+  // A shrub closes in around its eyes. No clump grows down into the ground.
+  drawn_to = if figure.standing is :idlest { root.mix(figure.face(), 0.35) } else { root }
+  center = point(drawn_to.x, min(drawn_to.y, lineup.ground - 0.78 * growth.radius(foliage.pieces)))
   for number, size in reverse sizes(foliage, lineup.scale) {
     if layer_of(figure, number) != layer { continue }
     angle = angle_of(number, joint)

@@ -82,6 +82,11 @@ fn crouching(count: Size, segment: F64) -> List<F64> {
   aims
 }
 
+// How high the tail is held. The idlest sinks to the ground, unless that would bury its eyes.
+fn clearance(standing: Standing, body: F64) -> F64 {
+  if standing is :idlest { (100 - body).clamp(24, tail_clearance) } else { tail_clearance }
+}
+
 fn whole(length: F64) -> Int { length.round().to_int() else panic("a length is finite") }
 
 fn pose(
@@ -150,7 +155,7 @@ pub fn Lineup.new(log: Log, seed: u64) -> Lineup {
 
   var dice = random.new(seed), figures = List<Figure>()
   for i, column in columns.lay_out(widths, width) {
-    tail = point(column.middle(), ground - tail_clearance)
+    tail = point(column.middle(), ground - clearance(standings[i], F64(counts[i]) * segment))
     figures.push(Figure {
       member: members[i],
       standing: standings[i],
