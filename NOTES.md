@@ -18,4 +18,26 @@
 4. A longer lapse grows more foliage than a shorter one, whoever it belongs to.
 5. Everyone's face and name can be seen.
 6. The prize goes to whoever did the most, and "(we think)" to whoever did the least.
-7. A line of the log that can't be read is reported, and never skipped. The log is never overwritten.
+7. A line of the log that can't be read is reported, and never skipped. `--out` never overwrites
+   the file that's named as the log.
+
+## Other rules
+- The poster covers whole days, from the log's first date to its last. The time before someone's
+  first chore sprouts at their tail, and the time since their last at their neck.
+- A date on a line with no job counts toward those days, so it can stretch the poster up to today.
+- A date with no time is noon. Times are read to the second. One with an offset, as in
+  `2027-01-04T18:30:00+02:00`, is converted to UTC, and others are taken as they're written.
+- Names that differ only in case or spacing are one person, shown as first spelled. Two identical
+  lines are two chores.
+- Columns may come in any order, and extra ones are ignored. Semicolons or tabs may separate them.
+  A log with no date in it is refused.
+- Foliage goes by the square of the lapse. The scale aims to give the idlest a whole shrub, but
+  gives nobody more than two, and a busy household's idlest gets a smaller one.
+- The keenest stand in the middle. The idlest crouches, so its height understates its chores, and
+  leaves may partly hide its segments. The number under each insect is exact.
+- Segments shrink so that the tallest insect fits, and are plain bands beyond 78 chores. The poster
+  widens for more people and longer names.
+- There are 14 crayons for kinds. Beyond that, the rarest unrecognized kinds are gray "odd jobs".
+- Names are hand-lettered in the Latin alphabet, with the common accents. A line with any other
+  character uses the viewer's fonts.
+- The same log, title and seed always give the same poster.
