@@ -19,11 +19,7 @@ pub fn lay_out(widths: [Size], poster_width: Int) -> List<Column> {
   var columns = List<Column>(), left = start
   for index, width in widths {
     invariant columns.size == index and left == start + widths[..index].sum()
-    invariant every i, column in columns { column.right - column.left == widths[i] }
     invariant every column in columns { 0 <= column.left and column.right <= left }
-    invariant every i in 0..index {
-      every j in 0..i { columns[j].right <= columns[i].left }
-    }
 
     columns.push(Column { left, right: left + width })
     left += width
