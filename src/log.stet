@@ -29,7 +29,7 @@ pub type Problem =
 Problem is Shown {
   fn text(self) -> LogLine {
     match self {
-      :bad_csv(error) => "{error}"
+      :bad_csv(error) => "line {error.line}: {error.kind.message()}"
       :missing_column(name) =>
         "the first line must name the columns when,who,what, but has no {name}"
       :bad_time(line, written) =>

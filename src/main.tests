@@ -44,6 +44,8 @@ test "a bad log is explained, and last week's poster is kept" with scenarios {
 
     expect run_command("-", input: "when,name,what\n")
       == refusal("the first line must name the columns when,who,what, but has no who")
+    expect run_command("-", input: chores + "2027-01-05,Dad\n")
+      == refusal("line 4: a row has a different number of cells than the header")
     expect run_command("absent.csv") == refusal("\"absent.csv\": no such file or folder")
     write_file("latin.csv", [0xe9])
     expect run_command("latin.csv") == refusal("the log isn't UTF-8 text")
