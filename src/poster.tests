@@ -1,4 +1,5 @@
 // These tests read the finished SVG, and compare it with the log's own lines.
+import ./picture { Group, between, groups }
 
 table Who | spelled: Str {
   mum     | "Mum"
@@ -32,23 +33,9 @@ fn poster_of(rows: [Row], seed: u64 = 1) -> Text {
   paint(log.parse(text), "Us", seed)
 }
 
-data Group { title: Text, marks: Text }
-
-fn between(text: Str, opening: Str, closing: Str) -> Text {
-  (_, some(rest)) = text.cut_text(opening) else panic("{opening} is missing")
-  rest.cut_text(closing).0
-}
-
-fn groups(svg: Str, class: Str) -> List<Group> {
-  svg.split_text("<g class=\"{class}\">").list()[1..].map(part => Group {
-    title: between(part, "<title>", "</title>"),
-    marks: between(part, "</title>", "</g>"),
-  })
-}
-
 fn end_of(segment: Group, end: Int) -> crayon.Point {
-  x = between(segment.marks, " x{end}=\"", "\"").to_float() else panic("x is a number")
-  y = between(segment.marks, " y{end}=\"", "\"").to_float() else panic("y is a number")
+  x = between(segment.source, " x{end}=\"", "\"").to_float() else panic("x is a number")
+  y = between(segment.source, " y{end}=\"", "\"").to_float() else panic("y is a number")
   point(x, y)
 }
 
@@ -65,7 +52,7 @@ fn check_segments(rows: [Row], seed: u64) {
     expect drawn.map(segment => segment.title)
       == done.map(row => "{who.spelled}, {date(row.day)}: {row.job.name}")
     for i, segment in drawn {
-      expect between(between(segment.marks, "<line", "/>"), "stroke=\"", "\"") == done[i].job.wax
+      expect between(between(segment.source, "<line", "/>"), "stroke=\"", "\"") == done[i].job.wax
       expect end_of(segment, 2).y < end_of(segment, 1).y
       if i > 0 { expect end_of(segment, 1) == end_of(drawn[i - 1], 2) }
     }
@@ -87,7 +74,7 @@ fn foliage_areas(svg: Str, who: Who, joints: Size) -> List<F64> {
   var areas = List.filled(joints, 0.0)
   clumps = groups(svg, "foliage").filter(clump => clump.title.starts_with(who.spelled))
   for index, clump in clumps {
-    for piece in clump.marks.split_text("<use ").list()[1..] {
+    for piece in clump.source.split_text("<use ").list()[1..] {
       size = between(piece, "scale(", ")").to_float() else panic("a scale is a number")
       areas[index % joints] += size * size
     }
@@ -152,7 +139,7 @@ test "only those who did the least are a guess" (rows: List<Row>) {
 test "the key has each kind of job in the log, in its segments' color" (rows: List<Row>) {
   entries = groups(poster_of(rows), "key")
   for job in Job.all {
-    expect entries.count(entry => entry.title == job.name and entry.marks.contains(job.wax))
+    expect entries.count(entry => entry.title == job.name and entry.source.contains(job.wax))
       == min(rows.count(row => row.job == job), 1)
   }
 }

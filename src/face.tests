@@ -1,0 +1,48 @@
+// These tests look for the faces in the finished SVG.
+import ./families { Family, Portrait, each_awkward_portrait }
+import ./picture { Mark, extent, page_of }
+
+// An eye is a white with a pupil in it, and no later mark is filled in over the pupil.
+fn open_eyes(marks: [Mark]) -> List<picture.Box> {
+  var eyes = List<picture.Box>()
+  for index, white in marks {
+    if white.fill != "#ffffff" { continue }
+    later = marks[index + 1..]
+    pupil = later.first_where(mark => mark.stroke == ink and white.box().contains(mark.box()))
+      else continue
+    if not later.any(mark => mark.fill != "" and mark.box().has(pupil.box().center())) {
+      eyes.push(white.box())
+    }
+  }
+
+  eyes
+}
+
+fn check_faces(portrait: Portrait) {
+  faces = portrait.sitters.map(sitter => portrait.marks(sitter, "face"))
+  for index, sitter in portrait.sitters {
+    head = portrait.head(sitter)
+    expect page_of(portrait.svg).contains(extent(faces[index]))
+    expect head.width() >= 80 and head.height() >= 76
+    if portrait.joints(sitter).last() is some(neck) {
+      expect (point(head.center().x, head.bottom) - neck).length() < 5
+    }
+
+    eyes = open_eyes(faces[index])
+    expect eyes.size == 2
+    expect eyes.all(eye => eye.width() >= 24 and head.grown(2).contains(eye))
+    expect not eyes[0].overlaps(eyes[1])
+
+    for other, marks in faces {
+      if other != index { expect not extent(marks).overlaps(head) }
+    }
+  }
+}
+
+test "each face is on the poster and on its neck, with two eyes and room to itself" (
+  family: Family,
+) {
+  check_faces(family.portrait())
+}
+
+test "so are the faces of awkward households" { check_faces(each_awkward_portrait()) }

@@ -1,0 +1,122 @@
+// Households for tests to paint. What a test expects comes from the log's own lines, and what it
+// finds comes from the finished SVG.
+import ./crayon { Point }
+import ./log
+import ./picture { Group, Mark, groups }
+import ./poster
+
+const names: List<Text> = [
+  "Mum",
+  "Dad",
+  "Zoë",
+  "美咲",
+  "Great Aunt Wilhelmina Featherstonehaugh",
+  "Jo",
+  "Бабушка Аня Петровна",
+  "Al",
+]
+
+// Every log covers the whole of February 2027.
+const month = 28 * 24 * 60
+
+// When in the month someone's chores are done.
+pub type Habit = steady | early | late | holiday | slowing
+
+fn minute_of(habit: Habit, chore: Int, chores: Int) -> Int {
+  match habit {
+    :steady => month * (chore + 1) / (chores + 1)
+    :early => chore
+    :late => month - chores + chore
+    :holiday => if chore < chores / 2 { chore * 3 } else { month - (chores - chore) * 3 }
+    :slowing => month * chore * chore / (chores * chores)
+  }
+}
+
+// `minutes` says when each chore was done, oldest first.
+pub data Sitter { name: Text, minutes: List<Int> }
+
+pub fn Sitter.chores(self) -> Int { @minutes.size }
+
+pub data Portrait { sitters: List<Sitter>, svg: Text }
+
+fn log_text(sitters: [Sitter]) -> Text {
+  var text = "when,who,what\n"
+  for sitter in sitters {
+    text.add("2027-02-01,{sitter.name},\n2027-02-28,{sitter.name},\n")
+    for minute in reverse sitter.minutes {
+      clock = "{(minute / 60 % 24).zero_pad(2)}:{(minute % 60).zero_pad(2)}"
+      text.add("2027-02-{(1 + minute / 1440).zero_pad(2)} {clock},{sitter.name},dishes\n")
+    }
+  }
+
+  text
+}
+
+fn paint(people: [(Int, Habit)], first_name: Int, seed: u64) -> Portrait {
+  sitters = List.filled_by(people.size, i => {
+    (chores, habit) = people[i]
+    Sitter {
+      name: names[(first_name + i) % names.size],
+      minutes: List.filled_by(chores, chore => minute_of(habit, chore, chores)),
+    }
+  })
+
+  Portrait { sitters, svg: poster.paint(log.parse(log_text(sitters)), "Us", seed) }
+}
+
+type Chores = Int where 0 <= it <= 24
+type People = List<(Chores, Habit)> where 1 <= it.size <= 6
+
+// A household for a test to generate.
+pub data Family { people: People, first_name: u8, seed: u64 }
+
+pub fn Family.portrait(self) -> Portrait {
+  paint(@people.map(((chores, habit)) => (Int(chores), habit)), @first_name, @seed)
+}
+
+// Everyone's number of chores, in households that are seldom generated.
+const awkward_counts: List<List<Int>> = [
+  [0],
+  [1],
+  [0, 0, 0, 0],
+  [1, 0],
+  [2, 1],
+  [10, 9],
+  [100, 99],
+  [78, 1, 0],
+  [200, 3, 2, 1, 1],
+  [9, 9, 9, 9, 9, 9, 9, 9],
+  [30, 29, 28, 27, 26, 25, 24, 3],
+]
+
+// The test that calls this is run for each awkward household, with each habit.
+pub fn each_awkward_portrait() -> Portrait {
+  (counts, habit) = (each(awkward_counts), each(Habit.all))
+  paint(counts.map(count => (count, habit)), 2 * Int(habit), u64(Int(habit)))
+}
+
+pub fn Portrait.did_most(self, sitter: Sitter) -> Bool {
+  sitter.chores() > 0 and @sitters.all(other => other.chores() <= sitter.chores())
+}
+
+pub fn Portrait.did_least(self, sitter: Sitter) -> Bool {
+  not @did_most(sitter) and @sitters.all(other => other.chores() >= sitter.chores())
+}
+
+// No name begins with another, so a group's title says whose it is.
+pub fn Portrait.parts(self, sitter: Sitter, class: Str) -> List<Group> {
+  groups(@svg, class).filter(group => group.title.starts_with(sitter.name))
+}
+
+pub fn Portrait.marks(self, sitter: Sitter, class: Str) -> List<Mark> {
+  @parts(sitter, class).flat_map(group => group.marks())
+}
+
+// The head is the face's first mark, which the others are drawn on.
+pub fn Portrait.head(self, sitter: Sitter) -> picture.Box { @marks(sitter, "face")[0].box() }
+
+// Returns the ends of the segments from tail to neck, or nothing if there are no segments.
+pub fn Portrait.joints(self, sitter: Sitter) -> List<Point> {
+  bands = @marks(sitter, "segment").filter(mark => mark.tag == "line")
+  bands.first_items(1).map(band => band.points[0]) + bands.map(band => band.points[1])
+}

@@ -1,0 +1,113 @@
+// Reads marks back from a finished SVG, so that tests can judge where the wax is, and not just
+// what a group is called.
+import ./crayon { Point, point }
+
+pub data Box { left: F64, top: F64, right: F64, bottom: F64 }
+
+pub fn box_around(points: [Point]) -> Box {
+  var box = Box { left: points[0].x, top: points[0].y, right: points[0].x, bottom: points[0].y }
+  for at in points {
+    box = Box {
+      left: min(box.left, at.x),
+      top: min(box.top, at.y),
+      right: max(box.right, at.x),
+      bottom: max(box.bottom, at.y),
+    }
+  }
+
+  box
+}
+
+pub fn Box.center(self) -> Point { point(@left + @right, @top + @bottom) / 2 }
+pub fn Box.width(self) -> F64 { @right - @left }
+pub fn Box.height(self) -> F64 { @bottom - @top }
+pub fn Box.corners(self) -> [Point; 2] { [point(@left, @top), point(@right, @bottom)] }
+pub fn Box.has(self, at: Point) -> Bool { @left <= at.x <= @right and @top <= at.y <= @bottom }
+pub fn Box.contains(self, inner: Box) -> Bool { inner.corners().all(corner => @has(corner)) }
+
+pub fn Box.grown(self, by: F64) -> Box {
+  Box { left: @left - by, top: @top - by, right: @right + by, bottom: @bottom + by }
+}
+
+pub fn Box.overlaps(self, other: Box) -> Bool {
+  @left < other.right and other.left < @right and @top < other.bottom and other.top < @bottom
+}
+
+// A path has the points that it passes through, and a line has its two ends. `stroke` and `fill`
+// are empty if there's none.
+pub data Mark { tag: Text, points: List<Point>, stroke: Text, fill: Text, thickness: F64 }
+
+pub fn Mark.box(self) -> Box { box_around(@points).grown(@thickness / 2) }
+
+pub fn extent(marks: [Mark]) -> Box {
+  box_around(marks.flat_map(mark => copy mark.box().corners()[..]))
+}
+
+pub fn between(text: Str, opening: Str, closing: Str) -> Text {
+  (_, some(rest)) = text.cut_text(opening) else panic("{opening} is missing")
+  rest.cut_text(closing).0
+}
+
+fn attribute(element: Str, name: Str) -> Text {
+  if element.contains(" {name}=\"") { between(element, " {name}=\"", "\"") } else { "" }
+}
+
+fn number(text: Str) -> F64 { text.to_float() else panic("{text} isn't a number") }
+fn number_at(element: Str, name: Str) -> F64 { number(attribute(element, name)) }
+
+fn pairs(text: Str) -> List<Point> {
+  numbers = text.words().map(number)
+  List.filled_by(numbers.size / 2, i => point(numbers[2 * i], numbers[2 * i + 1]))
+}
+
+// Leaves out a curve's control points.
+fn path_points(path: Str) -> List<Point> {
+  var points = List<Point>()
+  for subpath in path.trim_prefix("M").trim_suffix("Z").split('M') {
+    for index, part in subpath.split('C').list() {
+      points.extend(pairs(part)[if index == 0 { 0 } else { 2 }..])
+    }
+  }
+
+  points
+}
+
+fn read_mark(element: Str) -> Mark? {
+  tag = element.cut(' ').0
+  points: List<Point> = match tag {
+    "path" => path_points(attribute(element, "d"))
+    "line" => [1, 2].map(end => point(number_at(element, "x{end}"), number_at(element, "y{end}")))
+    else => return none
+  }
+
+  (stroke, fill) = (attribute(element, "stroke"), attribute(element, "fill"))
+  thickness = if stroke.is_empty() { 0.0 } else { number_at(element, "stroke-width") }
+  Mark { tag, points, stroke, fill, thickness }
+}
+
+// Returns the marks in the order that they're painted.
+pub fn marks_in(source: Str) -> List<Mark> { source.split('<').filter_map(read_mark) }
+
+// `source` stops at the end of the first group inside this one, if there is one.
+pub data Group { title: Text, source: Text }
+
+pub fn Group.marks(self) -> List<Mark> { marks_in(@source) }
+
+pub fn groups(svg: Str, class: Str) -> List<Group> {
+  svg.split_text("<g class=\"{class}\">").list()[1..].map(part => Group {
+    title: between(part, "<title>", "</title>"),
+    source: between(part, "</title>", "</g>"),
+  })
+}
+
+// Returns the part of the picture that a viewer shows.
+pub fn page_of(svg: Str) -> Box {
+  [corner, size] = pairs(attribute(svg, "viewBox")) else panic("a viewBox has four numbers")
+  box_around([corner, corner + size])
+}
+
+test "a curve's control points aren't part of its mark" {
+  marks = marks_in(`<path d="M0 0C90 90 -90 -90 6 12M6 12 8 -2" stroke="red" stroke-width="2"/>`)
+  expect marks[0].points == [point(0, 0), point(6, 12), point(6, 12), point(8, -2)]
+  expect extent(marks) == Box { left: -1, top: -3, right: 9, bottom: 13 }
+}
