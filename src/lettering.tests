@@ -1,6 +1,9 @@
-fn written(text: Str) -> Text {
-  var sheet = Sheet.new(0)
-  write(edit sheet, text, point(100, 100), 28, crayon.ink)
+import ./handwriting
+import ./picture
+
+fn written(text: Str, size: F64 = 28, seed: u64 = 0) -> Text {
+  var sheet = Sheet.new(seed)
+  write(edit sheet, text, point(100, 100), size, crayon.ink)
   sheet.finish("", 200, 200)
 }
 
@@ -26,3 +29,27 @@ test "other scripts are left to a font" {
 }
 
 test "any text can be written" (text: Text) { expect written(text).ends_with("</svg>\n") }
+
+const samples: List<Text> = [
+  "The quick brown fox jumps over the lazy dog",
+  "THE QUICK BROWN FOX JUMPS OVER THE LAZY DOG",
+  "0123456789 + 1,000 (we think)",
+  "Mr. O'Neil-Day & Co: \"him/her\"? Yes!",
+  "Zoë Íñigo Noël Müller Šárka Benoît Hélène",
+  "美咲",
+]
+
+test "writing can be read back, and is centered in the room that was promised" (seed: u64) {
+  for text in samples {
+    for size in [20.0, 34.0, 74.0] {
+      lines = handwriting.read_lines(picture.marks_in(written(text, size, seed)), size)
+      expect lines.map(line => line.text) == [text]
+
+      half = width_of(text, size) / 2
+      expect (lines[0].box.left - (100 - half)).abs() < size / 4
+      expect (lines[0].box.right - (100 + half)).abs() < size / 4
+      expect 100 - 1.7 * size < lines[0].box.top < 100 - size
+      expect 100 < lines[0].box.bottom < 100 + 0.6 * size
+    }
+  }
+}

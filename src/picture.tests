@@ -21,7 +21,7 @@ pub fn box_around(points: [Point]) -> Box {
 pub fn Box.center(self) -> Point { point(@left + @right, @top + @bottom) / 2 }
 pub fn Box.width(self) -> F64 { @right - @left }
 pub fn Box.height(self) -> F64 { @bottom - @top }
-pub fn Box.corners(self) -> [Point; 2] { [point(@left, @top), point(@right, @bottom)] }
+pub fn Box.corners(self) -> List<Point> { [point(@left, @top), point(@right, @bottom)] }
 pub fn Box.has(self, at: Point) -> Bool { @left <= at.x <= @right and @top <= at.y <= @bottom }
 pub fn Box.contains(self, inner: Box) -> Bool { inner.corners().all(corner => @has(corner)) }
 
@@ -33,15 +33,20 @@ pub fn Box.overlaps(self, other: Box) -> Bool {
   @left < other.right and other.left < @right and @top < other.bottom and other.top < @bottom
 }
 
-// A path has the points that it passes through, and a line has its two ends. `stroke` and `fill`
-// are empty if there's none.
-pub data Mark { tag: Text, points: List<Point>, stroke: Text, fill: Text, thickness: F64 }
+// A path has the points that it passes through, a line has its two ends, and text has two corners
+// of the room that a font takes. `stroke` and `fill` are empty if there's none.
+pub data Mark {
+  tag: Text,
+  points: List<Point>,
+  stroke: Text,
+  fill: Text,
+  thickness: F64,
+  text: Text,
+}
 
 pub fn Mark.box(self) -> Box { box_around(@points).grown(@thickness / 2) }
 
-pub fn extent(marks: [Mark]) -> Box {
-  box_around(marks.flat_map(mark => copy mark.box().corners()[..]))
-}
+pub fn extent(marks: [Mark]) -> Box { box_around(marks.flat_map(mark => mark.box().corners())) }
 
 pub fn between(text: Str, opening: Str, closing: Str) -> Text {
   (_, some(rest)) = text.cut_text(opening) else panic("{opening} is missing")
@@ -55,7 +60,7 @@ fn attribute(element: Str, name: Str) -> Text {
 fn number(text: Str) -> F64 { text.to_float() else panic("{text} isn't a number") }
 fn number_at(element: Str, name: Str) -> F64 { number(attribute(element, name)) }
 
-fn pairs(text: Str) -> List<Point> {
+pub fn pairs(text: Str) -> List<Point> {
   numbers = text.words().map(number)
   List.filled_by(numbers.size / 2, i => point(numbers[2 * i], numbers[2 * i + 1]))
 }
@@ -72,17 +77,25 @@ fn path_points(path: Str) -> List<Point> {
   points
 }
 
+fn text_corners(element: Str) -> List<Point> {
+  at = point(number_at(element, "x"), number_at(element, "y"))
+  (width, size) = (number_at(element, "textLength"), number_at(element, "font-size"))
+  left = if attribute(element, "text-anchor") == "middle" { -width / 2 } else { 0 }
+  [at + point(left, -0.9 * size), at + point(left + width, 0.25 * size)]
+}
+
 fn read_mark(element: Str) -> Mark? {
   tag = element.cut(' ').0
   points: List<Point> = match tag {
     "path" => path_points(attribute(element, "d"))
     "line" => [1, 2].map(end => point(number_at(element, "x{end}"), number_at(element, "y{end}")))
+    "text" => text_corners(element)
     else => return none
   }
 
   (stroke, fill) = (attribute(element, "stroke"), attribute(element, "fill"))
   thickness = if stroke.is_empty() { 0.0 } else { number_at(element, "stroke-width") }
-  Mark { tag, points, stroke, fill, thickness }
+  Mark { tag, points, stroke, fill, thickness, text: element.cut('>').1?.trim() else "" }
 }
 
 // Returns the marks in the order that they're painted.
