@@ -1,12 +1,12 @@
-// Reads crayon writing back from its strokes, by finding the letter that each run of strokes is
-// most like. It knows the alphabet's shapes, and uses none of the code that writes them.
+// Reads crayon writing back from its strokes, by finding the letters that they're most like.
+// It knows the alphabet's shapes, and uses none of the code that writes them.
 import unicode
 import ./alphabet
 import ./crayon { Point, point }
 import ./picture { Box, Mark }
 
 // Lengths are in the alphabet's units, where a capital is 14 high.
-const max_wobble = 2.2
+const max_wobble = 2.5
 const min_space = 7.0
 const min_line_spacing = 16.0
 
@@ -58,7 +58,7 @@ fn all_glyphs() -> List<Glyph> {
 
 const glyphs = all_glyphs()
 
-// `origin` is where the glyph's (0, 0) is, and `error` is how far its strokes stray on average.
+// `origin` is where the glyph's (0, 0) is, and `error` adds up the squares of how far it strays.
 data Sighting { glyph: Glyph, origin: Point, error: F64 }
 
 // `ink` has the samples of the strokes that are still to be read.
@@ -72,60 +72,89 @@ fn sighting(glyph: Glyph, ink: [Point]) -> Sighting? {
   for i, at in glyph.shape {
     distance = (ink[i] - at - origin).length()
     if distance > max_wobble { return none }
-    error += distance / F64(size)
+    error += distance * distance
   }
 
   Sighting { glyph, origin, error }
 }
 
-// An R begins with a P, so more strokes win. Only its height tells a comma from an accent.
-fn best_sighting(ink: [Point], previous: Sighting?) -> Sighting? {
-  glyphs.filter_map(glyph => sighting(glyph, ink)).min_by(seen => {
-    drift = previous.map(earlier => (seen.origin.y - earlier.origin.y).abs()) else 0
-    (-seen.glyph.strokes, seen.error + if drift < min_line_spacing { drift / 10 } else { 0 })
-  })
+// Returns how far a glyph is above or below the one before it, if they're on the same line.
+fn drift(previous: Sighting?, seen: Sighting) -> F64? {
+  distance = (seen.origin.y - (try previous).origin.y).abs()
+  if distance < min_line_spacing { distance } else { none }
+}
+
+// One way to read the strokes so far, which ends with the glyph `last` or with a stray stroke.
+data Reading { cost: F64, last: Sighting? }
+
+fn Reading.strokes(self) -> Size { @last?.glyph.strokes else 1 }
+
+// Returns the cheapest reading of the first n strokes, for each n. A c and the stem of an h can
+// pass for a d, so glyphs can't be chosen one at a time. Each has a cost, or an i would be a stem
+// and a period, and so does drift, since only its height tells a comma from an accent.
+fn readings(ink: [Point]) -> List<Reading> {
+  strokes = ink.size / samples_per_stroke
+  var best = List.filled(strokes + 1, Reading { cost: F64.infinity(), last: none })
+  best[0].cost = 0
+  for done in 0..strokes {
+    so_far = best[done]
+    var options: List<Reading> = [Reading { cost: so_far.cost + 1000, last: none }]
+    for seen in glyphs.filter_map(glyph => sighting(glyph, ink[done * samples_per_stroke..])) {
+      cost = so_far.cost + 8 + seen.error + (drift(so_far.last, seen) else min_line_spacing)
+      options.push(Reading { cost, last: seen })
+    }
+
+    for option in options {
+      if option.cost < best[done + option.strokes()].cost { best[done + option.strokes()] = option }
+    }
+  }
+
+  best
+}
+
+// Splits the marks into glyphs. Those that are part of none have no sighting.
+fn letters(marks: [Mark], size: F64) -> List<(List<Mark>, Sighting?)> {
+  best = readings(marks.flat_map(mark => samples(mark.points.map(at => at * 14 / size))))
+  var found = List<(List<Mark>, Sighting?)>(), end = marks.size
+  while end > 0 {
+    start = end - best[end].strokes()
+    found.push((copy marks[start..end], best[end].last))
+    end = start
+  }
+
+  found.reversed()
 }
 
 pub data Line { text: Text, box: Box }
 
-// Reads marks whose capitals are `size` high. A stroke that's part of no letter is read as "#".
+// Reads marks whose capitals are `size` high. A stray stroke is read as "#", and so is a letter
+// that's on top of the last one.
 pub fn read_lines(marks: [Mark], size: F64) -> List<Line> {
-  unit = size / 14
-  ink = marks.flat_map(mark => samples(mark.points.map(at => at / unit)))
-  var lines = List<Line>(), next = 0, right = 0.0
+  var lines = List<Line>(), right = 0.0
   var previous: Sighting? = none
-  while next < marks.size {
-    mark = marks[next]
-    best = if mark.tag == "text" {
-      none
-    } else {
-      best_sighting(ink[next * samples_per_stroke..], previous)
-    }
-
-    seen = best else {
-      lines.push(Line { text: if mark.tag == "text" { mark.text } else { "#" }, box: mark.box() })
+  for (strokes, sighted) in letters(marks, size) {
+    box = picture.extent(strokes)
+    seen = sighted else {
+      lines.push(Line { text: if strokes[0].tag == "text" { strokes[0].text } else { "#" }, box })
       previous = none
-      next += 1
       continue
     }
 
-    box = picture.extent(marks[next..next + seen.glyph.strokes])
-    if not (previous is some(earlier)
-        and (seen.origin.y - earlier.origin.y).abs() < min_line_spacing) {
+    if drift(previous, seen) is none {
       lines.push(Line { text: "", box })
       right = seen.origin.x
     }
 
     edit line = lines[lines.size - 1]
-    if seen.glyph.character < '\u{300}' {
+    is_accent = seen.glyph.character >= '\u{300}'
+    if not is_accent {
       if seen.origin.x - right > min_space { line.text.add(" ") }
-      if seen.origin.x < right { line.text.add("#") }  // It's on top of the last letter.
+      if seen.origin.x < right { line.text.add("#") }
       right = seen.origin.x + seen.glyph.box.right
     }
 
     line.text.push_char(seen.glyph.character)
     line.box = picture.box_around(line.box.corners() + box.corners())
-    next += seen.glyph.strokes
     previous = seen
   }
 

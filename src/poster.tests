@@ -1,5 +1,6 @@
 // These tests read the finished SVG, and compare it with the log's own lines.
-import ./picture { Group, between, groups }
+import ./handwriting { read_lines }
+import ./picture { Group, between, groups, marks_in, page_of }
 
 table Who | spelled: Str {
   mum     | "Mum"
@@ -142,4 +143,32 @@ test "the key has each kind of job in the log, in its segments' color" (rows: Li
     expect entries.count(entry => entry.title == job.name and entry.source.contains(job.wax))
       == min(rows.count(row => row.job == job), 1)
   }
+}
+
+test "each entry in the key is on the poster, and its words are beside its color" (
+  rows: List<Row>,
+) {
+  svg = poster_of(rows)
+  for entry in groups(svg, "key") {
+    marks = entry.marks()
+    expect page_of(svg).contains(picture.extent(marks))
+
+    // The words are the strokes at the end, after a segment's outline if there is one.
+    start = marks.find_where(mark => mark.tag == "line").map(band => band + 2) else 0
+    words = read_lines(marks[start..], 20)
+    expect words.map(line => line.text) == [entry.title]
+    if start > 0 {
+      expect 0 < words[0].box.left - picture.extent(marks[..start]).right < 20
+    }
+  }
+}
+
+test "the heading gives the title and the log's days" {
+  svg = poster_of([])
+  sky = marks_in(between(svg, "</defs>", "<g class=")).filter(mark => mark.box().bottom < 240)
+  titles = read_lines(sky.filter(mark => mark.stroke != ink), 74).filter(line => line.text == "Us")
+  dates = read_lines(sky.filter(mark => mark.stroke == ink), 20)
+  expect titles.size == 1
+  expect dates.map(line => line.text) == ["1 February 2027 to 28 February 2027"]
+  expect (titles + dates).all(line => page_of(svg).contains(line.box))
 }

@@ -1,0 +1,76 @@
+// These tests read the names and the tallies from the strokes in the finished SVG.
+import ./families { Family, Portrait, Sitter, each_awkward_portrait }
+import ./handwriting { Line, read_lines }
+import ./picture { Mark, extent, groups, page_of }
+
+data Label { name: List<Line>, tally: List<Line>, arrow: List<Mark> }
+
+fn label_of(portrait: Portrait, sitter: Sitter) -> Label {
+  marks = portrait.marks(sitter, "name")
+  is_name = marks.group_by(mark => mark.stroke == ink or mark.fill == ink)
+  others = is_name.get(false) else panic("there's a tally")
+  Label {
+    name: read_lines(is_name.get(true) else panic("there's a name"), 34),
+    tally: read_lines(others.filter(mark => mark.stroke != arrow_wax), 20),
+    arrow: others.filter(mark => mark.stroke == arrow_wax),
+  }
+}
+
+fn check_words(portrait: Portrait, sitter: Sitter, label: Label) {
+  guess = if portrait.did_least(sitter) { " (we think)" } else { "" }
+  expect label.name.map(line => line.text).join(" ") == sitter.name + guess
+
+  noun = if sitter.chores() == 1 { "chore" } else { "chores" }
+  expect label.tally.map(line => line.text) == ["{sitter.chores()} {noun}"]
+}
+
+// A label reads from top to bottom, in line with its owner's tail. Only a guess is over the head.
+fn check_place(portrait: Portrait, sitter: Sitter, label: Label) {
+  head = portrait.head(sitter)
+  tail = portrait.joints(sitter).first() else point(head.center().x, head.bottom)
+  for line in label.name + label.tally { expect (line.box.center().x - tail.x).abs() < 8 }
+
+  // The tail of a g may reach down among the next row's brackets, but no further.
+  for row in 1..label.name.size {
+    expect label.name[row].box.top > label.name[row - 1].box.bottom - 6
+  }
+
+  expect label.tally[0].box.top > max(tail.y, label.name[label.name.size - 1].box.bottom)
+  if portrait.did_least(sitter) {
+    expect label.name[0].box.top > lineup.title_height
+    shaft = label.arrow[0].points
+    guess = label.name[label.name.size - 1].box
+    expect guess.grown(30).has(shaft[0])
+    expect guess.bottom < shaft[0].y < shaft[shaft.size - 1].y - 100
+    expect head.grown(90).has(shaft[shaft.size - 1])
+    expect extent(label.arrow).bottom < head.top
+  } else {
+    expect tail.y < label.name[0].box.top < tail.y + 150
+    expect label.arrow.is_empty()
+  }
+}
+
+fn check_labels(portrait: Portrait) {
+  // These are what a label has to keep clear of.
+  var taken =
+    (groups(portrait.svg, "face") + groups(portrait.svg, "key")).map(group => extent(group.marks()))
+
+  for sitter in portrait.sitters {
+    label = label_of(portrait, sitter)
+    check_words(portrait, sitter, label)
+    check_place(portrait, sitter, label)
+    boxes = (label.name + label.tally).map(line => line.box)
+    for box in boxes {
+      expect page_of(portrait.svg).contains(box)
+      expect not taken.any(other => other.overlaps(box))
+    }
+
+    taken.extend(boxes)
+  }
+}
+
+test "each name and tally reads right, is with its owner, and has room to itself" (family: Family) {
+  check_labels(family.portrait())
+}
+
+test "so do the labels of awkward households" { check_labels(each_awkward_portrait()) }
