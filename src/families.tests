@@ -37,6 +37,12 @@ pub data Sitter { name: Text, minutes: List<Int> }
 
 pub fn Sitter.chores(self) -> Int { @minutes.size }
 
+// Returns the minutes before, between and after the chores.
+pub fn Sitter.lapses(self) -> List<Int> {
+  times = [0] + @minutes + [month]
+  List.filled_by(times.size - 1, i => times[i + 1] - times[i])
+}
+
 pub data Portrait { sitters: List<Sitter>, svg: Text }
 
 fn log_text(sitters: [Sitter]) -> Text {
@@ -64,7 +70,7 @@ fn paint(people: [(Int, Habit)], first_name: Int, seed: u64) -> Portrait {
   Portrait { sitters, svg: poster.paint(log.parse(log_text(sitters)), "Us", seed) }
 }
 
-type Chores = Int where 0 <= it <= 24
+pub type Chores = Int where 0 <= it <= 24
 type People = List<(Chores, Habit)> where 1 <= it.size <= 6
 
 // A household for a test to generate.
@@ -119,4 +125,11 @@ pub fn Portrait.head(self, sitter: Sitter) -> picture.Box { @marks(sitter, "face
 pub fn Portrait.joints(self, sitter: Sitter) -> List<Point> {
   bands = @marks(sitter, "segment").filter(mark => mark.tag == "line")
   bands.first_items(1).map(band => band.points[0]) + bands.map(band => band.points[1])
+}
+
+// The blades of grass have their roots just below the ground.
+pub fn Portrait.ground(self) -> F64 {
+  scenery = picture.marks_in(picture.between(@svg, "</defs>", "<g class="))
+  tufts = scenery.filter(mark => mark.stroke == "#3f9d38")
+  tufts.sum(tuft => picture.box_around(tuft.points).bottom) / F64(tufts.size) - 8
 }

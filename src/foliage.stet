@@ -106,7 +106,6 @@ fn draw_clump(edit sheet: Sheet, lineup: Lineup, figure: Figure, joint: Int, lay
 }
 
 pub fn draw(edit sheet: Sheet, lineup: Lineup, figure: Figure, layer: Layer) {
-  if layer is :in_front and figure.standing is not :idlest { return }
   for joint, lapse in figure.member.lapses {
     title = "{figure.member.name}: nothing for {lapse / 3600} h {lapse / 60 % 60} min"
     sheet.group(

@@ -26,7 +26,7 @@ const max_sway = 46.0
 const crouch_height = 110.0
 const crouch_reach = 74.0
 const min_poster_width = 1100
-const side_margin = 80
+const side_margin = 140  // For the foliage and the prize, which reach out of their columns.
 
 // `joints` run from the tail to the neck.
 pub data Figure {

@@ -113,6 +113,30 @@ pub fn groups(svg: Str, class: Str) -> List<Group> {
   })
 }
 
+// A copy of a drawing that's defined elsewhere. `base` is where its (0, 0) is put.
+pub data Stamp { base: Point, scale: F64, wax: Text, box: Box }
+
+// Returns the marks of each drawing that may be copied, by its reference.
+pub fn definitions(svg: Str) -> Map<Text, List<Mark>> {
+  Map.of(
+    svg.split_text("<defs>").list()[1..],
+    part => ("#{attribute(part, "id")}", marks_in(part.cut_text("</defs>").0)),
+  )
+}
+
+pub fn Group.stamps(self, defined: Map<Text, List<Mark>>) -> List<Stamp> {
+  @source.split_text("<use").list()[1..].map(element => {
+    marks = defined.get(attribute(element, "href")) else panic("what's used is defined")
+    base = pairs(between(element, "translate(", ")"))[0]
+    turn = number(between(element, "rotate(", ")")).to_radians()
+    scale = number(between(element, "scale(", ")"))
+    (across, down) = (point(turn.cos(), turn.sin()), point(-turn.sin(), turn.cos()))
+    wax = marks.last_where(mark => mark.fill != "") else panic("a drawing is colored in")
+    outline = wax.points.map(at => base + (across * at.x + down * at.y) * scale)
+    Stamp { base, scale, wax: wax.fill, box: box_around(outline) }
+  })
+}
+
 // Returns the part of the picture that a viewer shows.
 pub fn page_of(svg: Str) -> Box {
   [corner, size] = pairs(attribute(svg, "viewBox")) else panic("a viewBox has four numbers")

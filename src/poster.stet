@@ -11,6 +11,19 @@ import ./lineup { Figure, Lineup, name_row_height, name_size }
 import ./log { Log }
 import ./scenery
 
+// The shrubs come first, or the leaves in front of them could hide a neighbor's stripes.
+fn draw_bodies(edit sheet: Sheet, lineup: Lineup, palette: Palette) {
+  for figure in lineup.figures {
+    if figure.standing is not :idlest { continue }
+    body.draw(edit sheet, figure, lineup.segment, palette)
+    foliage.draw(edit sheet, lineup, figure, :in_front)
+  }
+
+  for figure in lineup.figures {
+    if figure.standing is not :idlest { body.draw(edit sheet, figure, lineup.segment, palette) }
+  }
+}
+
 fn draw_faces(edit sheet: Sheet, lineup: Lineup) {
   tallest =
     lineup.figures.max_by(figure => figure.joints.size) else panic("a log has somebody in it")
@@ -32,8 +45,7 @@ pub fn paint(log: Log, title: Str, seed: u64) -> Text {
   bottom = key.draw(edit sheet, palette, F64(lineup.width), labels.bottom(lineup))
   for figure in lineup.figures { foliage.draw(edit sheet, lineup, figure, :behind) }
   for seat in 0..lineup.figures.size { limbs.draw(edit sheet, lineup, seat) }
-  for figure in lineup.figures { body.draw(edit sheet, figure, lineup.segment, palette) }
-  for figure in lineup.figures { foliage.draw(edit sheet, lineup, figure, :in_front) }
+  draw_bodies(edit sheet, lineup, palette)
   for figure in lineup.figures { face.draw_antennae(edit sheet, figure) }
   draw_faces(edit sheet, lineup)
   for figure in lineup.figures {

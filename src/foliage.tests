@@ -1,0 +1,139 @@
+// These tests look for the leaves and bark in the finished SVG.
+import ./families { Family, Portrait, Sitter, each_awkward_portrait }
+import ./log
+import ./picture { Mark, Stamp, box_around, definitions, groups, page_of }
+import ./poster
+
+data Clump { pieces: List<Stamp> = [], twigs: List<Mark> = [] }
+
+fn area(pieces: [Stamp]) -> F64 { pieces.sum(piece => piece.scale * piece.scale) }
+
+fn reach(pieces: [Stamp]) -> picture.Box {
+  box_around(pieces.flat_map(piece => piece.box.corners()))
+}
+
+// Returns a clump for each joint. A shrub's joints come up twice, behind its body and in front.
+fn clumps_of(portrait: Portrait, sitter: Sitter) -> List<Clump> {
+  defined = definitions(portrait.svg)
+  var clumps = List.filled(sitter.chores() + 1, Clump {})
+  for index, group in portrait.parts(sitter, "foliage") {
+    edit clump = clumps[index % (sitter.chores() + 1)]
+    clump.pieces.append(group.stamps(defined))
+    clump.twigs.append(group.marks())
+  }
+
+  clumps
+}
+
+// A clump is centered on its joint, except that a shrub's leans toward its eyes, and one that
+// would be underground rests on the grass. Its twigs start at the joint in any case.
+fn check_clump(clump: Clump, joint: Point, leans_to: Point, ground: F64) {
+  bases = clump.pieces.map(piece => piece.base)
+  center = point(bases.sum(at => at.x), bases.sum(at => at.y)) / F64(bases.size)
+  allowed = box_around([joint, leans_to]).grown(13)
+  expect allowed.left < center.x < allowed.right and center.y < allowed.bottom
+  expect center.y > allowed.top or reach(clump.pieces).bottom > ground - 55
+  expect reach(clump.pieces).bottom < ground + 45
+
+  expect clump.pieces.size < 3 or clump.twigs.size > 0
+  for twig in clump.twigs {
+    expect (twig.points[0] - joint).length() < 0.1
+    expect clump.pieces.any(piece => twig.points.last() == piece.base)
+  }
+}
+
+fn check_places(portrait: Portrait) {
+  (page, ground) = (page_of(portrait.svg), portrait.ground())
+  for sitter in portrait.sitters {
+    (head, joints, is_shrub) =
+      (portrait.head(sitter), portrait.joints(sitter), portrait.did_least(sitter))
+    for index, clump in clumps_of(portrait, sitter) {
+      if clump.pieces.is_empty() { continue }
+      expect page.contains(reach(clump.pieces))
+
+      // With no segments, the one joint is under the head.
+      joint = joints.get(index) else head.center() + point(0, 39.6)
+      leans_to = if is_shrub { joint.mix(head.center(), 0.4) } else { joint }
+      check_clump(clump, joint, leans_to, ground)
+    }
+  }
+}
+
+test "foliage sprouts from the joint where the record went quiet" (family: Family) {
+  check_places(family.portrait())
+}
+
+test "a big clump at the end of the line isn't cut off" {
+  people: List<(families.Chores, families.Habit)> = [(1, :steady), (2, :holiday), (1, :slowing)]
+  check_places(Family { people, first_name: 3, seed: 0 }.portrait())
+}
+
+test "foliage is in its place in awkward households" { check_places(each_awkward_portrait()) }
+
+fn check_amounts(portrait: Portrait) {
+  var grown = List<(Int, F64)>()
+  for sitter in portrait.sitters {
+    lapses = sitter.lapses()
+    for joint, clump in clumps_of(portrait, sitter) {
+      grown.push((lapses[joint], area(clump.pieces)))
+    }
+  }
+
+  grown.sort_by(((lapse, _)) => lapse)
+  expect (grown[0].1 > 0) == (grown[0].0 > 0)
+  for i in 1..grown.size {
+    ((shorter, less), (longer, more)) = (grown[i - 1], grown[i])
+    expect if longer > shorter { more > less } else { more.is_near(less, 1e-9) }
+  }
+}
+
+test "a longer lapse has more foliage, and equal ones have the same" (family: Family) {
+  check_amounts(family.portrait())
+}
+
+test "so they do in awkward households" { check_amounts(each_awkward_portrait()) }
+
+test "one more second shows in the file, in a day or in 10,000 years" {
+  (first, last) = each(("2027-01-04", "2027-01-04"), ("0000-01-01", "9999-12-31"))
+  text = "when,who,what\n{first} 00:00:01,Al,a\n{first} 00:00:02,Bo,a\n{last},Cy,\n"
+  svg = poster.paint(log.parse(text), "Us", 1)
+  [al, bo] = ["Al", "Bo"].map(name => {
+    clumps = groups(svg, "foliage").filter(clump => clump.title.starts_with(name))
+    clumps.map(clump => area(clump.stamps(definitions(svg))))
+  }) else panic("there are two names")
+
+  expect 0 < al[0] < bo[0] and bo[1] < al[1]
+}
+
+test "someone who did nothing is a shrub of leaves and bark, with eyes in the middle" (
+  family: Family,
+) {
+  portrait = Family { ..family, people: [(0, :steady)] + family.people.first_items(5) }.portrait()
+  pieces = clumps_of(portrait, portrait.sitters[0])[0].pieces
+  expect area(pieces).is_near(170, 1e-9)
+  expect reach(pieces).contains(portrait.head(portrait.sitters[0]).grown(40))
+  expect pieces.any(piece => piece.wax == Piece.bark.wax)
+  expect pieces.any(piece => piece.wax == Piece.leaf.wax)
+}
+
+// The shrub's own segments may be partly hidden, but most of its leaves are behind them.
+fn check_layers(portrait: Portrait) {
+  for sitter in portrait.sitters {
+    (_, some(later)) =
+      portrait.svg.cut_text("<g class=\"segment\"><title>{sitter.name}") else continue
+    in_front = groups(later, "foliage")
+    if portrait.did_least(sitter) {
+      own = in_front.filter(clump => clump.title.starts_with(sitter.name))
+      expect own.sum(clump => clump.source.count("<use ")) * 8
+        <= clumps_of(portrait, sitter).sum(clump => clump.pieces.size)
+    } else {
+      expect in_front.is_empty()
+    }
+  }
+}
+
+test "no leaf is in front of anyone's stripes but the idlest's" (family: Family) {
+  check_layers(family.portrait())
+}
+
+test "nor in awkward households" { check_layers(each_awkward_portrait()) }
