@@ -46,3 +46,18 @@ test "each face is on the poster and on its neck, with two eyes and room to itse
 }
 
 test "so are the faces of awkward households" { check_faces(each_awkward_portrait()) }
+
+test "each head has two antennae, which only the idlest lets droop" (family: Family) {
+  portrait = family.portrait()
+  marks = picture.marks_in(portrait.svg)
+  for sitter in portrait.sitters {
+    head = portrait.head(sitter)
+    stalks =
+      marks.filter(mark => mark.stroke == ink and mark.thickness == 4 and head.has(mark.points[0]))
+    expect stalks.size == 2
+    for stalk in stalks {
+      expect page_of(portrait.svg).contains(stalk.box())
+      expect (stalk.points[3].y < head.top - 100) == not portrait.did_least(sitter)
+    }
+  }
+}

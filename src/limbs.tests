@@ -1,4 +1,6 @@
+import ./families { Family }
 import ./log
+import ./picture
 
 fn line_up(counts: [Size]) -> Lineup {
   var text = "when,who,what\n"
@@ -30,4 +32,18 @@ test "an insect has six legs, whoever its neighbors are" {
 test "the runner-up elbows the winner, and nobody elbows a shrub" {
   expect limbs_of(line_up([9, 5, 1]), 0).contains("#ffd21f")
   expect not limbs_of(line_up([9, 1]), 0).contains("#ffd21f")
+}
+
+test "legs grow from their owner's body, and two of them reach the ground" (family: Family) {
+  portrait = family.portrait()
+  ground = portrait.ground()
+  for sitter in portrait.sitters.filter(sitter => not portrait.did_least(sitter)) {
+    marks = portrait.marks(sitter, "limbs")
+    legs = marks.filter(mark => mark.thickness == limb_width)
+    body = picture.box_around(portrait.joints(sitter)).grown(0.1)
+    feet = legs.filter_map(leg => leg.points.last())
+    expect legs.size == 6 and legs.all(leg => body.has(leg.points[0]))
+    expect feet.count(foot => (foot.y - ground).abs() < 10) >= 2
+    expect picture.page_of(portrait.svg).contains(picture.extent(marks))
+  }
 }

@@ -1,0 +1,75 @@
+// These tests measure the bodies in the finished SVG.
+import ./families { Family, Portrait, each_awkward_portrait }
+import ./picture { Mark, extent, page_of }
+
+const dishes_wax = "#2a6fdb"
+
+// The other tests measure a segment by its band, so its other marks have to agree with that.
+fn check_segment(marks: [Mark]) {
+  [band] = marks.filter(mark => mark.tag == "line") else panic("a segment has one band")
+  along = band.points[1] - band.points[0]
+  expect band.stroke == dishes_wax
+
+  shape = marks.last_where(mark => mark.fill != "") else {
+    expect marks.size == 1 and along.length() < 12 and band.thickness > 25
+    return
+  }
+
+  expect shape.fill == dishes_wax
+  expect marks.all(mark => ["", ink, dishes_wax].has(mark.stroke))
+  for mark in marks {
+    // Here y runs along the band from its lower end, and x across it.
+    box = picture.box_around(mark.points.map(at => {
+      offset = at - band.points[0]
+      crayon.point(along.cross(offset), along.dot(offset)) / along.length()
+    }))
+
+    exact = picture.Box { left: -17, top: 0, right: 17, bottom: along.length() }
+    expect exact.grown(3).contains(box)
+    if mark.fill != "" or mark.stroke == ink { expect box.grown(1).contains(exact) }
+  }
+}
+
+fn check_bodies(portrait: Portrait) {
+  (page, ground) = (page_of(portrait.svg), portrait.ground())
+  var taken = List<picture.Box>(), lengths = List<F64>()
+  for sitter in portrait.sitters {
+    segments = portrait.parts(sitter, "segment").map(segment => segment.marks())
+    expect segments.size == sitter.chores()
+    for marks in segments { check_segment(marks) }
+    if segments.is_empty() { continue }
+
+    body = extent(segments.flat_map(marks => marks))
+    expect page.contains(body) and not taken.any(other => other.overlaps(body))
+    taken.push(body)
+
+    joints = portrait.joints(sitter)
+    expect ground - 70 < joints[0].y < ground - 16
+    for i in 1..joints.size { lengths.push((joints[i] - joints[i - 1]).length()) }
+  }
+
+  expect lengths.all(length => length.is_near(lengths[0], 1e-4))
+}
+
+test "each segment is colored in from joint to joint, and bodies stand apart" (family: Family) {
+  check_bodies(family.portrait())
+}
+
+test "so they do in awkward households" { check_bodies(each_awkward_portrait()) }
+
+fn check_ranking(portrait: Portrait) {
+  heights = portrait.sitters.map(sitter => (sitter.chores(), portrait.head(sitter)))
+  for (chores, head) in heights {
+    for (fewer, lower) in heights {
+      if chores > fewer {
+        expect head.top < lower.top and head.center().y < lower.center().y
+      }
+    }
+  }
+}
+
+test "whoever did more holds their head higher" (family: Family) {
+  check_ranking(family.portrait())
+}
+
+test "and in awkward households" { check_ranking(each_awkward_portrait()) }
