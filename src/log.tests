@@ -49,3 +49,99 @@ test "damaged input is read or refused, and never panics" (position: u8, damage:
   at = Int(position) % text.size
   _ = parse(text[..at] + damage + text[at..]) catch _ { return }
 }
+
+// The rest of these tests write a log out in many ways, and expect to read the same chores back.
+
+table Spelling | written: Str  | shown: Str    | person: Int {
+  plain        | "Mary Jo"     | "Mary Jo"     | 0
+  spaced       | " MARY   jo " | "MARY jo"     | 0
+  accented     | "Zoë"         | "Zoë"         | 1
+  decomposed   | "ZOE\u{308}"  | "ZOE\u{308}"  | 1
+  unaccented   | "Zoe"         | "Zoe"         | 2
+  punctuated   | "Al, \"Jr\";" | "Al, \"Jr\";" | 3
+}
+
+// `second` counts from the midnight that starts the date.
+table Time   | written: Str      | second: Int {
+  unstated   | ""                | 43_200
+  midnight   | " 00:00"          | 0
+  evening    | "T18:30"          | 66_600
+  last       | " 23:59:59"       | 86_399
+  day_before | "T01:00:00+02:00" | -3600
+  day_after  | " 23:00:00-01:00" | 86_400
+}
+
+table Cell | written: Str {
+  empty    | ""
+  word     | "bins"
+  list     | "wash, dry; put away"
+  inches   | "6\" nails"
+}
+
+table Separator | written: Str {
+  comma         | ","
+  semicolon     | ";"
+  tab           | "\t"
+}
+
+type Day = Int where 1 <= it <= 4
+data Line { day: Day, time: Time, who: Spelling, job: Cell, kind: Cell }
+type Lines = List<Line> where it.size > 0
+data Style { separator: Separator, rotation: u8, quotes_all: Bool, is_windows: Bool }
+
+fn Line.at(self) -> Int { (@day - 1) * 86_400 + @time.second }
+
+fn Line.cells(self) -> List<Text> {
+  ["1970-01-0{@day}{@time.written}", @who.written, @job.written, @kind.written, "a note"]
+}
+
+fn written(rows: [List<Text>], style: Style) -> Text {
+  header: List<Text> = ["when", "Who", " WHAT", "kind", "notes"]
+  var text = ""
+  for cells in [header] + rows {
+    first = Int(style.rotation) % cells.size
+    quoted = (cells[first..] + cells[..first]).map(cell => {
+      needs_quotes = style.quotes_all or cell.contains(style.separator.written)
+      if needs_quotes { "\"{cell.replace("\"", "\"\"")}\"" } else { "{cell}" }
+    })
+
+    text.add(quoted.join(style.separator.written) + if style.is_windows { "\r\n" } else { "\n" })
+  }
+
+  text
+}
+
+test "every chore goes to whoever did it, however the log is written" (lines: Lines, style: Style) {
+  var people = List<Person>()
+  for _, own in lines.group_by(line => line.who.person) {
+    chores = own.filter(line => line.job != :empty or line.kind != :empty)
+    deeds =
+      chores.map(line => Deed { at: line.at(), job: line.job.written, kind: line.kind.written })
+    people.push(Person { name: own[0].who.shown, deeds })
+  }
+
+  days = lines.map(line => line.at().floor_div(86_400)).sorted()
+  period = Period { start: days[0] * 86_400, end: (days[days.size - 1] + 1) * 86_400 }
+  expect parse(written(lines.map(line => line.cells()), style)) == Log { people, period }
+}
+
+type Flaw = bad_time | no_time | no_name | missing_cell | extra_cell
+
+test "a flawed line is reported wherever it is" (lines: Lines, style: Style, flaw: Flaw, at: u8) {
+  var rows = lines.map(line => line.cells())
+  index = Int(at) % (rows.size + 1)
+  rows.insert(index, match flaw {
+    :bad_time => ["1970-02-30", "Al", "", "", ""]
+    :no_time => ["", "Al", "", "bins", ""]
+    :no_name => ["1970-01-01", "", "", "", ""]
+    :missing_cell => ["1970-01-01", "Al", "bins", ""]
+    :extra_cell => ["1970-01-01", "Al", "bins", "", "", ""]
+  })
+
+  expect complaint(written(rows, style)).starts_with("line {index + 2}: ")
+}
+
+fn complaint(text: Str) -> Text {
+  _ = parse(text) catch problem { return "{problem}" }
+  "none"
+}
