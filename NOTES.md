@@ -30,7 +30,9 @@
 - Names that differ only in case or spacing are one person, shown as first spelled. Two identical
   lines are two chores.
 - Columns may come in any order, and extra ones are ignored. Semicolons or tabs may separate them.
-  A log with no date in it is refused.
+  A log with no date in it is refused, and so is one with two columns of the same name.
+- A quoted cell may have several lines. It's refused if it also has a whole row's separators and a
+  date between them, since two stray quote marks, such as dittos, would hide a chore that way.
 - Foliage goes by the square of the lapse. The scale aims to give the idlest a whole shrub, but
   gives nobody more than two, and a busy household's idlest gets a smaller one.
 - The keenest stand in the middle. The idlest crouches, so its height understates its chores, and

@@ -5,6 +5,8 @@ import unicode
 
 pub const seconds_per_day = 86_400
 
+const line_ends = ascii_set("\r\n")
+
 // Seconds since 1970, from the start of the year 0 to the end of 9999.
 pub type Second = Int where -62_167_219_200 <= it <= 253_402_300_800
 
@@ -24,6 +26,7 @@ pub type Problem =
   | missing_column(Text)
   | bad_time(line: Int, written: Text)
   | no_name(line: Int)
+  | lines_run_together(line: Int)
   | no_dates
 
 Problem is Shown {
@@ -35,6 +38,8 @@ Problem is Shown {
       :bad_time(line, written) =>
         "line {line}: expected a time like 2027-01-04 or 2027-01-04 18:30, not {written}"
       :no_name(line) => "line {line}: it doesn't say who"
+      :lines_run_together(line) =>
+        "line {line}: a quote mark joins this line to a later one, which would be lost"
       :no_dates => "there's nothing to draw, since no line has a date"
     }
   }
@@ -70,6 +75,17 @@ fn tidy(cell: Str?) -> Text {
   words.filter(word => word.chars.any(c => not unicode.is_default_ignorable(c))).join(" ")
 }
 
+// To CSV, two stray quote marks, such as dittos, make one cell of all that's between them. A cell
+// that was meant to have several lines is unlikely to hold a whole row, with a date in it.
+fn has_swallowed_a_line(cell: Str, separator: csv.Separator, columns: Size) -> Bool {
+  if cell.find_in(line_ends) is none { return false }
+  pieces = cell.split(separator).list()
+  pieces.size >= columns
+    and pieces.any(
+      piece => piece.split_in(line_ends).any(part => parse_time(tidy(part)) is not none)
+    )
+}
+
 fn read_rows(text: Str) -> Log {
   separator = csv.guess_separator(text)
   leniency = csv.Leniency { quotes: :allow_bare, trim_around_quotes: true, allow_lone_cr: true }
@@ -84,6 +100,10 @@ fn read_rows(text: Str) -> Log {
   var period: Period? = none
   while rows.next() {
     if rows.row.all(cell => cell.is_blank()) { continue }
+    if rows.row.any(cell => has_swallowed_a_line(cell, separator, rows.names.size)) {
+      fail Problem.lines_run_together(rows.line)
+    }
+
     name = tidy(rows.get("who"))
     if name.is_empty() { fail Problem.no_name(rows.line) }
     edit person = people.get_or_insert(unicode.name_key(name), Person { name, deeds: [] })

@@ -44,6 +44,25 @@ test "what can't be read is reported with its line" {
   expect parse(each("", "2027-01-04,Al,a")) fails Problem.missing_column("when")
 }
 
+test "ditto marks can't make two lines into one chore" {
+  (first, second) = each(
+    ("2027-01-04,Al,\"", "2027-01-05,Bo,\""),
+    ("2027-01-04,\",bins", "2027-01-05,\",bins"),
+    ("2027-01-04,Al,\"wash", "2027-01-05 18:30,Bo,nails 6\""),
+  )
+
+  lines = ["when,who,what", "2027-01-03,Al,bins", first, second]
+  expect parse(lines.join(each("\n", "\r\n", "\r"))) fails Problem.lines_run_together(3)
+  expect parse(
+    "notes;who;what;when\n\";Al;a;2027-01-04\n\";Bo;b;2027-01-05"
+  ) fails Problem.lines_run_together(2)
+}
+
+test "a cell may still have several lines, with commas or a date in them" {
+  job = each("wash, dry\nfold, put away", "due on\n2027-01-03, late", "bins, 2027-01-03, late")
+  expect jobs(with_header("2027-01-04,Al,\"{job}\"")) == ["Al: {job.replace("\n", " ")}"]
+}
+
 test "damaged input is read or refused, and never panics" (position: u8, damage: Text) {
   text = "when,who,what\n2027-01-04 18:30,\"Al\",a\n,Dad,\n"
   at = Int(position) % text.size
