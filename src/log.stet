@@ -75,6 +75,11 @@ fn tidy(cell: Str?) -> Text {
   words.filter(word => word.chars.any(c => not unicode.is_default_ignorable(c))).join(" ")
 }
 
+// A pasted name may bring invisible characters with it, which don't make it someone else's.
+fn person_key(name: Str) -> Text {
+  unicode.name_key(unicode.split_where(name, unicode.is_default_ignorable).join(""))
+}
+
 // To CSV, two stray quote marks, such as dittos, make one cell of all that's between them. A cell
 // that was meant to have several lines is unlikely to hold a whole row, with a date in it.
 fn has_swallowed_a_line(cell: Str, separator: csv.Separator, columns: Size) -> Bool {
@@ -106,7 +111,7 @@ fn read_rows(text: Str) -> Log {
 
     name = tidy(rows.get("who"))
     if name.is_empty() { fail Problem.no_name(rows.line) }
-    edit person = people.get_or_insert(unicode.name_key(name), Person { name, deeds: [] })
+    edit person = people.get_or_insert(person_key(name), Person { name, deeds: [] })
 
     // A line with no job only says that someone lives here, so it needs no date.
     written = tidy(rows.get("when"))

@@ -16,6 +16,11 @@ test "one person may be spelled in several ways, and keeps the first" {
   expect jobs(log) == ["Zoë: a+c", "Al: b"]
 }
 
+test "an invisible character doesn't split a person in two" {
+  pasted = each("Dad\u{200b}", "\u{200e}Dad", "D\u{ad}ad")
+  expect jobs(with_header("2027-01-04,Dad,a\n2027-01-05,{pasted},b\n")) == ["Dad: a+b"]
+}
+
 test "a line with no job adds a person, and its date counts toward the period" {
   log = with_header(",Dad,\n2027-01-09,Gran,\n\n,,\n2027-01-04 23:59,Mum,bins\n")
   expect jobs(log) == ["Dad: ", "Gran: ", "Mum: bins"]
