@@ -28,15 +28,31 @@ Failure is Shown {
   }
 }
 
-fn run(options: Options) {
-  if options.log.path() is some(input) and options.out is some(out) {
-    if io.is_same_file(input, out.path()) { fail Failure.would_overwrite_log }
+// Standard input has no name to compare, but it may be redirected from the file that `out` names.
+fn read_standard_input(out: Path?) -> List<u8> {
+  file = io.open_stdin() else return io.read_stdin()
+  if out is some(path) and io.stat(path) is some(stat) and stat.is_same_file(file.stat()) {
+    fail Failure.would_overwrite_log
   }
 
-  contents = io.reader_or_stdin(options.log.path()).read_all()
+  file.read_all()
+}
+
+fn read_named(input: Path, out: Path?) -> List<u8> {
+  if out is some(path) and io.is_same_file(input, path) { fail Failure.would_overwrite_log }
+  io.reader(input).read_all()
+}
+
+fn run(options: Options) {
+  out = options.out?.path()
+  contents = match options.log.path() {
+    some(input) => read_named(input, out)
+    none => read_standard_input(out)
+  }
+
   text = contents.utf8() else fail Failure.not_utf8
   svg = poster.paint(log.parse(text), options.title, options.seed)
-  io.save_or_print(options.out?.path(), add => add(svg))
+  io.save_or_print(out, add => add(svg))
 }
 
 fn main() -> u8 {
