@@ -21,6 +21,14 @@ pub data Period { start: Second, end: Second } where start < end
 
 pub data Log { people: List<Person>, period: Period }
 
+spec fn covers(period: Period, person: Person) -> Bool {
+  every deed in person.deeds { period.start <= deed.at < period.end }
+}
+
+spec fn is_whole_days(period: Period) -> Bool {
+  period.start % seconds_per_day == 0 and period.end % seconds_per_day == 0
+}
+
 pub type Problem =
   | bad_csv(csv.ParseError)
   | missing_column(Text)
@@ -104,6 +112,11 @@ fn read_rows(text: Str) -> Log {
   var people = Map<Text, Person>()
   var period: Period? = none
   while rows.next() {
+    invariant if period is some(days) { people.size > 0 and is_whole_days(days) }
+    invariant every _, person in people {
+      if period is some(days) { covers(days, person) } else { person.deeds.is_empty() }
+    }
+
     if rows.row.all(cell => cell.is_blank()) { continue }
     if rows.row.any(cell => has_swallowed_a_line(cell, separator, rows.names.size)) {
       fail Problem.lines_run_together(rows.line)
@@ -129,5 +142,13 @@ fn read_rows(text: Str) -> Log {
 }
 
 pub fn parse(text: Str) -> Log {
+  claim if succeeds {
+    not result.people.is_empty() and is_whole_days(result.period)
+  }
+
+  claim if succeeds {
+    every person in result.people { covers(result.period, person) }
+  }
+
   read_rows(text) catch csv.ParseError(error) { fail Problem.bad_csv(error) }
 }

@@ -3,6 +3,10 @@ import io
 import ./log
 import ./poster
 
+// All that's ever written is one poster, and only once the whole log has been accepted.
+claim never uses files except [files.read, io.save_or_print]
+claim before io.save_or_print(_, _) { log.parse returned _ and not io.save_or_print called }
+
 // Draws a chore log as a crayon portrait of stick insects, in SVG.
 //
 // LOG is CSV with the columns when,who,what. A line such as ",Dad," adds someone who did nothing.
@@ -44,6 +48,13 @@ fn read_named(input: Path, out: Path?) -> List<u8> {
 }
 
 fn run(options: Options) {
+  // A file is only saved once it's known not to be the named log.
+  claim before io.save_or_print(target, _) {
+    if target is some(saved) and options.log.path() is some(input) {
+      io.is_same_file(input, saved) returned false
+    }
+  }
+
   out = options.out?.path()
   contents = match options.log.path() {
     some(input) => read_named(input, out)
