@@ -1,5 +1,5 @@
 // Works out each person's record, and where they rank.
-import ./log { Deed, Period, Person }
+import ./log { Deed, Log, Period, Person }
 
 // A time with no deed in it, in seconds. No log covers more than 10,000 years.
 pub type Lapse = Int where 0 <= it <= 315_569_520_000
@@ -14,6 +14,8 @@ pub type Member {
 
 pub fn Member.new(person: Person, period: Period) -> Member {
   require person.deeds.all(deed => period.start <= deed.at <= period.end)
+
+  claim result.name == person.name
 
   // No deed is lost or made up, and the oldest comes first.
   claim is_permutation(result.deeds, person.deeds)
@@ -35,6 +37,13 @@ pub fn Member.new(person: Person, period: Period) -> Member {
 
   lapses.push(period.end - previous)
   Member { name: person.name, deeds, lapses }
+}
+
+pub fn members(log: Log) -> List<Member> {
+  claim result.size == log.people.size
+  claim every i, person in log.people { result[i] == Member.new(person, log.period) }
+
+  log.people.map(person => Member.new(person, log.period))
 }
 
 pub type Standing = winner | keen | idlest

@@ -51,8 +51,13 @@ pub fn Figure.face(self) -> Point { @neck() - point(0, face_radius * 0.9) }
 
 // The keenest get the middle, and the others fall in on alternate sides.
 fn seating(members: [Member]) -> List<Member> {
+  claim is_permutation(result, members)
+
+  ranked = members.sorted_by(member => -member.deeds.size)
   var seats = Deque<Member>()
-  for place, member in members.sorted_by(member => -member.deeds.size) {
+  for place, member in ranked {
+    invariant is_permutation(seats.items(), ranked[..place])
+
     if (members.size - place) % 2 == 1 { seats.push_back(member) } else { seats.push_front(member) }
   }
 
@@ -61,6 +66,8 @@ fn seating(members: [Member]) -> List<Member> {
 
 // Returns the x of each joint above the tail, in an S-curve that costs about half a segment.
 fn swaying(count: Size, segment: F64, edit dice: random.Rng) -> List<F64> {
+  claim result.size == count
+
   body = F64(count) * segment
   turn = pi * (1.4 + 0.9 * dice.float())
   side = if dice.chance(0.5) { 1.0 } else { -1.0 }
@@ -70,6 +77,8 @@ fn swaying(count: Size, segment: F64, edit dice: random.Rng) -> List<F64> {
 
 // The same for the idlest, who folds up like a carpenter's rule to fit in a shrub.
 fn crouching(count: Size, segment: F64) -> List<F64> {
+  claim result.size == count
+
   rise = min(crouch_height / F64(max(count, 1)), segment * 0.9)
   var stride = (segment * segment - rise * rise).sqrt(), x = 0.0
   var aims = List<F64>()
@@ -96,6 +105,8 @@ fn pose(
   tail: Point,
   edit dice: random.Rng,
 ) -> List<Point> {
+  claim result.size == count + 1
+
   (aims, reach) = match standing {
     :idlest => (crouching(count, segment), crouch_reach)
     :winner | :keen => (swaying(count, segment, edit dice), max_sway)
@@ -128,8 +139,32 @@ fn column_width(member: Member, standing: Standing, scale: growth.Scale) -> Size
   whole(width)
 }
 
+spec fn chores(figure: Figure) -> Int { figure.member.deeds.size }
+
 pub fn Lineup.new(log: Log, seed: u64) -> Lineup {
-  members = seating(log.people.map(person => Member.new(person, log.period)))
+  // Everyone in the log is there once, with their own record and one segment for each deed.
+  claim is_permutation(result.figures.map(figure => figure.member), household.members(log))
+  claim every figure in result.figures { figure.joints.size == chores(figure) + 1 }
+
+  // Each is judged against all of the others.
+  claim every figure in result.figures {
+    (figure.standing == :winner)
+      == (chores(figure) > 0 and every other in result.figures { chores(other) <= chores(figure) })
+  }
+
+  claim every figure in result.figures {
+    (figure.standing == :idlest)
+      == (figure.standing != :winner
+        and every other in result.figures { chores(other) >= chores(figure) })
+  }
+
+  // Each has a column of their own on the poster.
+  claim every i, figure in result.figures {
+    0 <= figure.column.left <= figure.column.right <= result.width
+      and every j in 0..i { result.figures[j].column.right <= figure.column.left }
+  }
+
+  members = seating(household.members(log))
   counts: List<Size> = members.map(member => member.deeds.size)
   standings = counts.map(count => household.standing(count, counts))
   idleness = members.map(member => growth.idleness(member.lapses))
@@ -154,7 +189,16 @@ pub fn Lineup.new(log: Log, seed: u64) -> Lineup {
   ground = title_height + height
 
   var dice = random.new(seed), figures = List<Figure>()
-  for i, column in columns.lay_out(widths, width) {
+  strips = columns.lay_out(widths, width)
+  for i, column in strips {
+    invariant figures.size == i
+    invariant every j, figure in figures {
+      figure.member == members[j]
+        and figure.standing == standings[j]
+        and figure.column == strips[j]
+        and figure.joints.size == counts[j] + 1
+    }
+
     tail = point(column.middle(), ground - clearance(standings[i], F64(counts[i]) * segment))
     figures.push(Figure {
       member: members[i],
@@ -165,5 +209,6 @@ pub fn Lineup.new(log: Log, seed: u64) -> Lineup {
     })
   }
 
+  prove figures.map(figure => figure.member) == members
   Lineup { figures, scale, segment, width, ground }
 }
