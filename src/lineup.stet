@@ -98,15 +98,51 @@ fn clearance(standing: Standing, body: F64) -> F64 {
 
 fn whole(length: F64) -> Int { length.round().to_int() else panic("a length is finite") }
 
+// Within these limits, rounding costs far less than a segment.
+spec fn is_modest(count: Size, segment: F64, ground: F64) -> Bool {
+  count <= 1_000_000 and 9e-4 <= segment <= max_segment and 100 <= ground <= 1e9
+}
+
+// Swaying lowers the neck by less than a segment, but crouching may lower it by any amount.
+spec fn is_neck_height(y: F64, count: Size, standing: Standing, segment: F64, ground: F64) -> Bool {
+  opaque
+  upright = ground - tail_clearance - F64(count) * segment
+  y >= upright - 2e-5 and (standing == :idlest or y <= upright + 0.8 * segment + 2e-5)
+}
+
+proof fn a_longer_body_is_taller(
+  y: F64,
+  count: Size,
+  standing: Standing,
+  other_y: F64,
+  other_count: Size,
+  other_standing: Standing,
+  segment: F64,
+  ground: F64,
+) {
+  claim if count > other_count
+      and standing != :idlest
+      and is_modest(count, segment, ground)
+      and is_neck_height(y, count, standing, segment, ground)
+      and is_neck_height(other_y, other_count, other_standing, segment, ground) {
+    y < other_y
+  }
+}
+
+// Returns the joints of an insect that stands on the ground at `spot`.
 fn pose(
   count: Size,
   standing: Standing,
   segment: F64,
-  tail: Point,
+  spot: Point,
   edit dice: random.Rng,
 ) -> List<Point> {
   claim result.size == count + 1
+  claim if is_modest(count, segment, spot.y) {
+    is_neck_height(result[count].y, count, standing, segment, spot.y)
+  }
 
+  tail = point(spot.x, spot.y - clearance(standing, F64(count) * segment))
   (aims, reach) = match standing {
     :idlest => (crouching(count, segment), crouch_reach)
     :winner | :keen => (swaying(count, segment, edit dice), max_sway)
@@ -158,6 +194,15 @@ pub fn Lineup.new(log: Log, seed: u64) -> Lineup {
         and every other in result.figures { chores(other) >= chores(figure) })
   }
 
+  // Whoever did more has their neck higher up the poster. The limits keep rounding small.
+  claim if result.ground <= 1e9 and every figure in result.figures { chores(figure) <= 1_000_000 } {
+    every figure in result.figures {
+      every other in result.figures {
+        if chores(figure) > chores(other) { figure.neck().y < other.neck().y }
+      }
+    }
+  }
+
   // Each has a column of their own on the poster.
   claim every i, figure in result.figures {
     0 <= figure.column.left <= figure.column.right <= result.width
@@ -189,6 +234,8 @@ pub fn Lineup.new(log: Log, seed: u64) -> Lineup {
   ground = title_height + height
 
   var dice = random.new(seed), figures = List<Figure>()
+  spec is_in_limits = ground <= 1e9 and every count in counts { count <= 1_000_000 }
+  prove if is_in_limits { 9e-4 <= segment <= max_segment and ground >= 100 }
   strips = columns.lay_out(widths, width)
   for i, column in strips {
     invariant figures.size == i
@@ -199,16 +246,40 @@ pub fn Lineup.new(log: Log, seed: u64) -> Lineup {
         and figure.joints.size == counts[j] + 1
     }
 
-    tail = point(column.middle(), ground - clearance(standings[i], F64(counts[i]) * segment))
+    invariant every j, figure in figures {
+      if is_modest(counts[j], segment, ground) {
+        is_neck_height(figure.joints[counts[j]].y, counts[j], standings[j], segment, ground)
+      }
+    }
+
     figures.push(Figure {
       member: members[i],
       standing: standings[i],
       column,
       name_rows: name_rows(members[i].name, standings[i]),
-      joints: pose(counts[i], standings[i], segment, tail, edit dice),
+      joints: pose(counts[i], standings[i], segment, point(column.middle(), ground), edit dice),
     })
   }
 
   prove figures.map(figure => figure.member) == members
+  prove every i in 0..figures.size {
+    every j in 0..figures.size {
+      if is_in_limits and counts[i] > counts[j] {
+        figures[i].joints[counts[i]].y < figures[j].joints[counts[j]].y
+      }
+    }
+  } by {
+    a_longer_body_is_taller(
+      figures[i].joints[counts[i]].y,
+      counts[i],
+      standings[i],
+      figures[j].joints[counts[j]].y,
+      counts[j],
+      standings[j],
+      segment,
+      ground,
+    )
+  }
+
   Lineup { figures, scale, segment, width, ground }
 }

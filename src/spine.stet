@@ -52,15 +52,18 @@ pub type Spine { pub readonly joints: List<Joint> }
 pub fn Spine.height(self) -> Int { @joints[@joints.size - 1].y }
 
 // Swaying may cost this much height in all. It's less than a segment, so no place is lost by it.
-const max_sway_loss = 880
+pub const max_sway_loss = 880
 
 // Builds one segment for each of `aims`, which is the x that the pose wants for its upper joint.
 // No joint strays more than `reach` to either side. Only the idlest may crouch.
 pub fn Spine.new(aims: [Int], reach: Size, standing: Standing) -> Spine {
   claim result.joints.size == aims.size + 1
   claim every joint in result.joints { -reach <= joint.x <= reach }
-  claim result.height() <= aims.size * segment_length
+  claim 0 <= result.height() <= aims.size * segment_length
   claim if standing != :idlest { result.height() > (aims.size - 1) * segment_length }
+  claim if standing != :idlest {
+    result.height() >= aims.size * segment_length - max_sway_loss
+  }
 
   var top = Joint { x: 0, y: 0 }
   var joints: List<Joint> = [top]
@@ -69,7 +72,7 @@ pub fn Spine.new(aims: [Int], reach: Size, standing: Standing) -> Spine {
     invariant joints[0] == Joint { x: 0, y: 0 }
     invariant every i in 1..joints.size { is_one_segment(joints[i - 1], joints[i]) }
     invariant every joint in joints { -reach <= joint.x <= reach }
-    invariant top.y <= index * segment_length
+    invariant 0 <= top.y <= index * segment_length
     invariant standing == :idlest or top.y >= index * segment_length - max_sway_loss
 
     posed = step_toward(top, aim)
