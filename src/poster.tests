@@ -40,6 +40,10 @@ fn end_of(segment: Group, end: Int) -> crayon.Point {
   point(x, y)
 }
 
+fn wax_of(segment: Group) -> Text {
+  between(between(segment.source, "<line", "/>"), "stroke=\"", "\"")
+}
+
 fn length_of(segment: Group) -> F64 { (end_of(segment, 2) - end_of(segment, 1)).length() }
 
 fn check_segments(rows: [Row], seed: u64) {
@@ -53,7 +57,7 @@ fn check_segments(rows: [Row], seed: u64) {
     expect drawn.map(segment => segment.title)
       == done.map(row => "{who.spelled}, {date(row.day)}: {row.job.name}")
     for i, segment in drawn {
-      expect between(between(segment.source, "<line", "/>"), "stroke=\"", "\"") == done[i].job.wax
+      expect wax_of(segment) == done[i].job.wax
       expect end_of(segment, 2).y < end_of(segment, 1).y
       if i > 0 { expect end_of(segment, 1) == end_of(drawn[i - 1], 2) }
     }
@@ -171,4 +175,23 @@ test "the heading gives the title and the log's days" {
   expect titles.size == 1
   expect dates.map(line => line.text) == ["1 February 2027 to 28 February 2027"]
   expect (titles + dates).all(line => page_of(svg).contains(line.box))
+}
+
+test "a kind that the log gives has one color, which the key names and no other kind has" {
+  kinds = each(1, 14, 15, 20)
+  var text = "when,who,what,kind\n"
+  for kind in 0..kinds {
+    text.add("2027-02-01,Al,dishes {kind},Kind {kind}\n".repeat(kinds - kind))
+  }
+
+  svg = paint(log.parse(text), "Us", 1)
+  colors = Map.of(
+    groups(svg, "key").filter(entry => entry.title != "doing nothing"),
+    entry => (entry.title, wax_of(entry)),
+  )
+  expect Set.of(colors.values()).size == min(kinds, 15)
+  for segment in groups(svg, "segment") {
+    kind = segment.title.cut_last(' ').1?.to_int() else panic("the job ends with its kind's number")
+    expect colors.get(if kind < 14 { "kind {kind}" } else { "odd jobs" }) == wax_of(segment)
+  }
 }
