@@ -47,3 +47,8 @@ test "legs grow from their owner's body, and two of them reach the ground" (fami
     expect picture.page_of(portrait.svg).contains(picture.extent(marks))
   }
 }
+
+test "no elbow is painted over a segment" (family: Family) {
+  (_, later) = family.portrait().svg.cut_text("<g class=\"segment\">")
+  expect picture.groups(later else "", "limbs").is_empty()
+}
