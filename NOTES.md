@@ -35,8 +35,10 @@
   date between them, since two stray quote marks, such as dittos, would hide a chore that way.
 - Foliage goes by the square of the lapse. The scale aims to give the idlest a whole shrub, but
   gives nobody more than two, and a busy household's idlest gets a smaller one.
+- A shrub's foliage leans toward its eyes, and a big clump near the tail rests on the grass. Their
+  twigs still start at the quiet joint.
 - The keenest stand in the middle. The idlest crouches, so its height understates its chores, and
-  leaves may partly hide its segments. The number under each insect is exact.
+  leaves may partly hide its segments, but nobody else's. The number under each insect is exact.
 - Segments shrink so that the tallest insect fits, and are plain bands beyond 78 chores. The poster
   widens for more people and longer names.
 - There are 14 crayons for kinds. Beyond that, the rarest unrecognized kinds are gray "odd jobs".
