@@ -1,5 +1,5 @@
 // These tests measure the bodies in the finished SVG.
-import ./families { Family, Portrait, each_awkward_portrait }
+import ./families { BusyFamily, Family, Portrait, each_awkward_portrait }
 import ./picture { Mark, extent, page_of }
 
 const dishes_wax = "#2a6fdb"
@@ -56,6 +56,28 @@ test "each segment is colored in from joint to joint, and bodies stand apart" (f
 }
 
 test "so they do in awkward households" { check_bodies(each_awkward_portrait()) }
+
+// A viewer blends away a mark that's thinner than a pixel, so a joint only shows if it's well
+// inside a longer one.
+fn is_solid_at(band: Mark, at: Point) -> Bool {
+  along = band.points[1] - band.points[0]
+  (length, offset) = (along.length(), at - band.points[0])
+  (up, across) = (along.dot(offset) / length, along.cross(offset) / length)
+  1 < up < length - 1 and across.abs() < band.thickness / 2 - 1
+}
+
+test "a body is solid wax, however thin its segments are" (family: BusyFamily) {
+  portrait = family.portrait()
+  bands =
+    picture.marks_in(portrait.svg).filter(mark => mark.tag == "line" and mark.stroke == dishes_wax)
+  for sitter in portrait.sitters {
+    joints = portrait.joints(sitter)
+    for i in 0..joints.size by 7 {
+      is_at_an_end = [0, joints.size - 1].any(end => (joints[end] - joints[i]).length() < 4)
+      expect is_at_an_end or bands.any(band => is_solid_at(band, joints[i]))
+    }
+  }
+}
 
 fn check_ranking(portrait: Portrait) {
   heights = portrait.sitters.map(sitter => (sitter.chores(), portrait.head(sitter)))

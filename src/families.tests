@@ -80,6 +80,16 @@ pub fn Family.portrait(self) -> Portrait {
   paint(@people.map(((chores, habit)) => (Int(chores), habit)), @first_name, @seed)
 }
 
+// The log of a year or two, which has far more chores than a `Family` does.
+pub type ManyChores = Int where 79 <= it <= 1500
+pub data BusyFamily { most: ManyChores, others: [(u8, Habit); 2], seed: u64 }
+
+// Each of the others did a share of that, from nothing to all but one chore.
+pub fn BusyFamily.portrait(self) -> Portrait {
+  others = @others.map(((share, habit)) => ((@most - 1) * share / 255, habit))
+  paint([(Int(@most), Habit.steady)] + others, 0, @seed)
+}
+
 // Everyone's number of chores, in households that are seldom generated.
 const awkward_counts: List<List<Int>> = [
   [0],
