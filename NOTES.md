@@ -39,8 +39,8 @@
   twigs still start at the quiet joint.
 - The keenest stand in the middle. The idlest crouches, so its height understates its chores, and
   leaves may partly hide its segments, but nobody else's. The number under each insect is exact.
-- Segments shrink so that the tallest insect fits, and are plain bands beyond 78 chores. The poster
-  widens for more people and longer names.
+- Segments shrink so that the tallest insect fits, and are plain bands beyond 78 chores. Bands too
+  thin to see blend into a sample of their colors. The poster widens for more people and longer names.
 - There are 14 crayons for kinds. Beyond that, the rarest unrecognized kinds are gray "odd jobs".
 - Names are hand-lettered in the Latin alphabet, with the common accents. A line with any other
   character uses the viewer's fonts.

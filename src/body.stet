@@ -8,6 +8,7 @@ pub const half_width = 17.0
 
 // Shorter segments than this have no room for an outline each, and are drawn as plain bands.
 const min_outlined = 12.0
+const undercoat_length = 3.0
 
 // A segment is pinched at each end, like bamboo.
 fn outline(lower: Point, upper: Point) -> List<Point> {
@@ -34,7 +35,25 @@ pub fn draw_segment(edit sheet: Sheet, lower: Point, upper: Point, wax: Str) {
   sheet.curve(shape + shape[..1], ink, 2.8)
 }
 
+// A viewer fades or drops a band that's thinner than a pixel. So bands lie on longer strokes, which
+// overlap, and each of those has the color of the band that it starts at.
+fn draw_undercoat(edit sheet: Sheet, figure: Figure, segment: F64, palette: Palette) {
+  deeds = figure.member.deeds
+  stride = (undercoat_length / segment).ceil().to_int() else panic("a segment has a length")
+  for first in 0..deeds.size by stride {
+    (lower, upper) = (figure.joints[first], figure.joints[min(first + stride, deeds.size)])
+    beyond = upper + (upper - lower).normalize_or_zero() * undercoat_length
+    band(edit sheet, lower, beyond, palette.crayon_for(deeds[first]).wax, 2 * half_width - 5)
+  }
+}
+
 pub fn draw(edit sheet: Sheet, figure: Figure, segment: F64, palette: Palette) {
+  if segment < min_outlined {
+    sheet.group("undercoat", figure.member.name, (edit inner) => {
+      draw_undercoat(edit inner, figure, segment, palette)
+    })
+  }
+
   for index, deed in figure.member.deeds {
     (lower, upper) = (figure.joints[index], figure.joints[index + 1])
     wax = palette.crayon_for(deed).wax
