@@ -116,6 +116,21 @@ test "someone who did nothing is a shrub of leaves and bark, with eyes in the mi
   expect pieces.any(piece => piece.wax == Piece.leaf.wax)
 }
 
+// A shrub has enough foliage, and it's spread around the eyes and not heaped behind them.
+fn check_shrub(portrait: Portrait, sitter: Sitter) {
+  pieces = clumps_of(portrait, sitter).flat_map(clump => clump.pieces)
+  expect area(pieces) > 169.999
+  expect reach(pieces).contains(portrait.head(sitter))
+  expect reach(pieces).width() > 170 and reach(pieces).height() > 170
+}
+
+test "one chore for every dozen of Mum's doesn't save Dad from being a shrub" {
+  portrait =
+    families.BusyFamily { most: 700, others: [(19, :steady), (110, :steady)], seed: 0 }.portrait()
+  expect portrait.sitters[1].chores() == 52
+  check_shrub(portrait, portrait.sitters[1])
+}
+
 // The shrub's own segments may be partly hidden, but most of its leaves are behind them.
 fn check_layers(portrait: Portrait) {
   for sitter in portrait.sitters {
