@@ -1,4 +1,5 @@
 // These tests look for the leaves and bark in the finished SVG.
+import arrays
 import ./families { Family, Portrait, Sitter, each_awkward_portrait }
 import ./log
 import ./picture { Mark, Stamp, box_around, definitions, groups, page_of }
@@ -129,6 +130,23 @@ test "one chore for every dozen of Mum's doesn't save Dad from being a shrub" {
     families.BusyFamily { most: 700, others: [(19, :steady), (110, :steady)], seed: 0 }.portrait()
   expect portrait.sitters[1].chores() == 52
   check_shrub(portrait, portrait.sitters[1])
+}
+
+// Nobody is idler than the idlest if all of them spread their chores evenly.
+fn check_shrubs(portrait: Portrait) {
+  for sitter in portrait.sitters {
+    if portrait.did_least(sitter) { check_shrub(portrait, sitter) }
+  }
+}
+
+test "among steady workers the idlest is a shrub" (family: Family) {
+  people = family.people.map(((chores, _)) => (chores, families.Habit.steady))
+  check_shrubs(Family { ..family, people }.portrait())
+}
+
+test "however much they all did" (most: families.ManyChores, shares: [u8; 2]) {
+  others = arrays.map(shares, share => (share, families.Habit.steady))
+  check_shrubs(families.BusyFamily { most, others, seed: 0 }.portrait())
 }
 
 // The shrub's own segments may be partly hidden, but most of its leaves are behind them.
