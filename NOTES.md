@@ -33,10 +33,10 @@
   A log with no date in it is refused, and so is one with two columns of the same name.
 - A quoted cell may have several lines. It's refused if it also has a whole row's separators and a
   date between them, since two stray quote marks, such as dittos, would hide a chore that way.
-- Foliage goes by the square of the lapse. The scale aims to give the idlest a whole shrub, but
-  gives nobody more than two, and a busy household's idlest gets a smaller one.
-- A shrub's foliage leans toward its eyes, and a big clump near the tail rests on the grass. Their
-  twigs still start at the quiet joint.
+- Foliage goes by the square of the lapse. The scale gives the idlest a whole shrub, unless that
+  would give somebody more than two.
+- A shrub's foliage leans toward its eyes, and its small clumps spread out around them. A big clump
+  near the tail rests on the grass. Their twigs still start at the quiet joint.
 - The keenest stand in the middle. The idlest crouches, so its height understates its chores, and
   leaves may partly hide its segments, but nobody else's. The number under each insect is exact.
 - Segments shrink so that the tallest insect fits, and are plain bands beyond 78 chores. Bands too

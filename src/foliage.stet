@@ -1,5 +1,5 @@
 // Draws the bark and leaves that sprout from a joint.
-import math { pi }
+import math { pi, tau }
 import ./crayon { Point, Sheet, point }
 import ./growth { Foliage, leaf_length }
 import ./lineup { Figure, Lineup }
@@ -84,12 +84,22 @@ fn sizes(foliage: Foliage, scale: growth.Scale) -> List<F64> {
   all
 }
 
+// A shrub closes in around its eyes. Its joints are close together, so its clumps spread out to
+// fill it, or many small ones would hide each other. The smaller a clump, the further it may go.
+fn place_in_shrub(figure: Figure, joint: Int, pieces: i128) -> Point {
+  room = max(growth.distance(growth.shrub_pieces) - 2 * growth.distance(pieces), 0)
+  share = (0.5 + 0.754878 * F64(joint)).floor_mod(1)
+  outward = crayon.heading(tau * 0.56984 * F64(joint)) * room * share.sqrt()
+  figure.joints[joint].mix(figure.face(), 0.35) + outward
+}
+
 fn draw_clump(edit sheet: Sheet, lineup: Lineup, figure: Figure, joint: Int, layer: Layer) {
   foliage = growth.grow(figure.member.lapses[joint], lineup.scale)
   root = figure.joints[joint]
+  is_shrub = figure.standing is :idlest
+  drawn_to = if is_shrub { place_in_shrub(figure, joint, foliage.pieces) } else { root }
 
-  // A shrub closes in around its eyes. No clump grows down into the ground.
-  drawn_to = if figure.standing is :idlest { root.mix(figure.face(), 0.35) } else { root }
+  // No clump grows down into the ground.
   center = point(drawn_to.x, min(drawn_to.y, lineup.ground - 0.78 * growth.radius(foliage.pieces)))
   for number, size in reverse sizes(foliage, lineup.scale) {
     if layer_of(figure, number) != layer { continue }
@@ -97,7 +107,8 @@ fn draw_clump(edit sheet: Sheet, lineup: Lineup, figure: Figure, joint: Int, lay
     lumpiness = 0.93 + 0.12 * (5 * angle + F64(joint)).sin()
     offset = crayon.heading(angle) * growth.distance(number) * lumpiness
     base = center + offset.times(point(1.1, 0.92))
-    if number % 4 == 2 { sheet.lines([root, base], Piece.bark.edge, 4 * size) }
+    has_twig = number % 4 == if is_shrub { 0 } else { 2 }
+    if has_twig { sheet.lines([root, base], Piece.bark.edge, 4 * size) }
 
     piece = Piece.all[number % Piece.all.size]
     turn = (angle + sheet.between(-0.6, 0.6) * min(0.4 + F64(number) / 12, 1.4)).to_degrees()

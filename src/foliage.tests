@@ -26,17 +26,18 @@ fn clumps_of(portrait: Portrait, sitter: Sitter) -> List<Clump> {
   clumps
 }
 
-// A clump is centered on its joint, except that a shrub's leans toward its eyes, and one that
-// would be underground rests on the grass. Its twigs start at the joint in any case.
-fn check_clump(clump: Clump, joint: Point, leans_to: Point, ground: F64) {
+// A clump is centered on its joint, except that a shrub's leans toward its eyes and may be carried
+// `spread` further, and one that would be underground rests on the grass. Its twigs start at the
+// joint in any case.
+fn check_clump(clump: Clump, joint: Point, leans_to: Point, spread: F64, ground: F64) {
   bases = clump.pieces.map(piece => piece.base)
   center = point(bases.sum(at => at.x), bases.sum(at => at.y)) / F64(bases.size)
-  allowed = box_around([joint, leans_to]).grown(13)
+  allowed = box_around([joint, leans_to]).grown(13 + spread)
   expect allowed.left < center.x < allowed.right and center.y < allowed.bottom
   expect center.y > allowed.top or reach(clump.pieces).bottom > ground - 55
   expect reach(clump.pieces).bottom < ground + 45
 
-  expect clump.pieces.size < 3 or clump.twigs.size > 0
+  expect (clump.pieces.size < 3 and spread == 0) or clump.twigs.size > 0
   for twig in clump.twigs {
     expect (twig.points[0] - joint).length() < 0.1
     expect clump.pieces.any(piece => twig.points.last() == piece.base)
@@ -55,7 +56,10 @@ fn check_places(portrait: Portrait) {
       // With no segments, the one joint is under the head.
       joint = joints.get(index) else head.center() + point(0, 39.6)
       leans_to = if is_shrub { joint.mix(head.center(), 0.4) } else { joint }
-      check_clump(clump, joint, leans_to, ground)
+
+      // Only a small clump may be carried, and no further than a whole shrub's outer leaves.
+      spread = if is_shrub and clump.pieces.size <= 37 { 93.0 } else { 0.0 }
+      check_clump(clump, joint, leans_to, spread, ground)
     }
   }
 }

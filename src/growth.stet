@@ -31,19 +31,19 @@ pub proof fn a_longer_lapse_grows_more(shorter: Lapse, longer: Lapse, scale: Sca
 pub fn idleness(lapses: [Lapse]) -> i128 { lapses.sum(lapse => i128(lapse) * lapse) }
 
 // Chooses one scale for a whole poster, given the `idleness` of everyone and of just the idlest.
-// The idlest get a whole shrub each if they can. But nobody gets more than two, and a household
-// that's always busy keeps its stripes.
 pub fn choose_scale(span: Lapse, everyone: [i128], idlest: [i128]) -> Scale {
   require span > 0, idlest.all(own => own > 0)  // Each one's lapses fill the span.
 
   // Each of the idlest grows a whole shrub, unless that would give somebody more than two.
-  claim every own in idlest { own >= result or not (every other in everyone { other <= 2 * own }) }
+  claim every own in idlest {
+    own >= result or not (every other in everyone { other <= 2 * own })
+  }
+
   claim idlest.is_empty() or every other in everyone { other <= 2 * result }
 
-  whole_span = idleness([span])
-  wanted = idlest.min() else return whole_span
+  wanted = idlest.min() else return idleness([span])
   leafiest = everyone.max() else panic("the idlest are among everyone")
-  max(wanted, max((leafiest + 1) / 2, whole_span / 12))
+  max(wanted, (leafiest + 1) / 2)
 }
 
 // How far from its joint a piece sprouts, in the poster's units. Pieces are numbered from 0, and

@@ -23,8 +23,8 @@ test "a last-minute rush grows two shrubs at most" {
   expect pieces([[20 * day, 0, 0, 0, 0, 0], List.filled(4, 5 * day)]) == [340, 84]
 }
 
-test "a household that's always busy has few leaves" {
-  expect pieces([List.filled(60, day / 2), List.filled(30, day)]) == [0, 60]
+test "a household that's always busy has a shrub too, though some of it is buds" {
+  expect pieces([List.filled(60, day / 2), List.filled(30, day)]) == [60, 150]
 }
 
 expect choose_scale(10, [20, 100], []) == 100
