@@ -34,6 +34,13 @@ test "a spreadsheet's export is read" {
   expect log.people == [Person { name: "Mary Jo", deeds: [deed] }]
 }
 
+test "punctuation in a cell or a heading isn't taken for the separator" {
+  typed = "when, who, what\n2027-01-04, Al, \"wash, dry; fold\"\n2027-01-05, Al, a;b\n2027-01-06, Al, c;d\n"
+  expect jobs(parse(typed)) == ["Al: wash, dry; fold+a;b+c;d"]
+  expect jobs(parse("when;who;what;notes (a, b, c, d, e)\n2027-01-04;Al;wash, dry;\n"))
+    == ["Al: wash, dry"]
+}
+
 test "the first and last seconds of the calendar are read" {
   log = with_header("9999-12-31 23:59:59,Al,a\n0000-01-01 00:00,Al,b\n")
   expect "{log.period.first_day()} {log.period.last_day()}" == "0000-01-01 9999-12-31"
