@@ -107,18 +107,29 @@ table Cell | written: Str {
   word     | "bins"
   list     | "wash, dry; put away"
   inches   | "6\" nails"
+  commas   | "a, b, c, d, e, f, g"
+  others   | "a; b; c; d; e; f | g | h | i | j | k"
 }
 
 table Separator | written: Str {
   comma         | ","
   semicolon     | ";"
   tab           | "\t"
+  bar           | "|"
 }
 
 type Day = Int where 1 <= it <= 4
 data Line { day: Day, time: Time, who: Spelling, job: Cell, kind: Cell }
 type Lines = List<Line> where it.size > 0
-data Style { separator: Separator, rotation: u8, quotes_all: Bool, is_windows: Bool }
+
+data Style {
+  separator: Separator,
+  rotation: u8,
+  quotes_all: Bool,
+  is_spaced: Bool,
+  is_windows: Bool,
+  notes_heading: Cell,
+}
 
 fn Line.at(self) -> Int { (@day - 1) * 86_400 + @time.second }
 
@@ -127,7 +138,8 @@ fn Line.cells(self) -> List<Text> {
 }
 
 fn written(rows: [List<Text>], style: Style) -> Text {
-  header: List<Text> = ["when", "Who", " WHAT", "kind", "notes"]
+  header: List<Text> = ["when", "Who", " WHAT", "kind", "notes {style.notes_heading.written}"]
+  gap = style.separator.written + if style.is_spaced { " " } else { "" }
   var text = ""
   for cells in [header] + rows {
     first = Int(style.rotation) % cells.size
@@ -136,7 +148,7 @@ fn written(rows: [List<Text>], style: Style) -> Text {
       if needs_quotes { "\"{cell.replace("\"", "\"\"")}\"" } else { "{cell}" }
     })
 
-    text.add(quoted.join(style.separator.written) + if style.is_windows { "\r\n" } else { "\n" })
+    text.add(quoted.join(gap) + if style.is_windows { "\r\n" } else { "\n" })
   }
 
   text
