@@ -29,8 +29,9 @@
   `2027-01-04T18:30:00+02:00`, is converted to UTC, and others are taken as they're written.
 - Names that differ only in case, spacing or invisible characters are one person, shown as first
   spelled. Two identical lines are two chores.
-- Columns may come in any order, and extra ones are ignored. Semicolons or tabs may separate them.
-  A log with no date in it is refused, and so is one with two columns of the same name.
+- Columns may come in any order, and extra ones are ignored. Semicolons, tabs or bars may separate
+  them, and the first line says which. A log with no date in it is refused, and so is one with two
+  columns of the same name.
 - A quoted cell may have several lines. It's refused if it also has a whole row's separators and a
   date between them, since two stray quote marks, such as dittos, would hide a chore that way.
 - Foliage goes by the square of the lapse. The scale gives the idlest a whole shrub, unless that

@@ -5,6 +5,9 @@ import unicode
 
 pub const seconds_per_day = 86_400
 
+const required_columns = ["when", "who", "what"]
+const separators: List<csv.Separator> = [',', ';', '\t', '|']
+const leniency = csv.Leniency { quotes: :allow_bare, trim_around_quotes: true, allow_lone_cr: true }
 const line_ends = ascii_set("\r\n")
 
 // Seconds since 1970, from the start of the year 0 to the end of 9999.
@@ -99,13 +102,25 @@ fn has_swallowed_a_line(cell: Str, separator: csv.Separator, columns: Size) -> B
     )
 }
 
+fn column_key(heading: Str) -> Text { heading.trim().lower_ascii() }
+
+// Returns the separator that splits the first line into a log's columns.
+fn separator_of(text: Str) -> csv.Separator? {
+  separators.first_where(separator => {
+    repaired = csv.repair(text, separator, leniency)
+    var rows = csv.reader(repaired, separator)
+    has_header = rows.next() catch csv.ParseError(_) { false }
+    has_header and required_columns.all(column => rows.row.map(column_key).has(column))
+  })
+}
+
 fn read_rows(text: Str) -> Log {
-  separator = csv.guess_separator(text)
-  leniency = csv.Leniency { quotes: :allow_bare, trim_around_quotes: true, allow_lone_cr: true }
+  // If none does, the log will be refused, and a guess helps to say why.
+  separator = separator_of(text) else csv.guess_separator(text)
   repaired = csv.repair(text, separator, leniency)
   var rows = csv.named_reader(repaired, separator)
-  rows.rename_columns(name => name.trim().lower_ascii())
-  for column in ["when", "who", "what"] {
+  rows.rename_columns(column_key)
+  for column in required_columns {
     if not rows.names.has(column) { fail Problem.missing_column(column) }
   }
 
