@@ -70,6 +70,16 @@ test "ditto marks can't make two lines into one chore" {
   ) fails Problem.lines_run_together(2)
 }
 
+test "nor can they hide a line that has no good date, or join the first line to the second" {
+  hidden = each(",Dad,,\"", "2027-01-05 9:30,Bo,bins,\"", "\"")
+  expect parse(
+    "when,who,what,notes\n2027-01-04,Al,bins,\"\n{hidden}\n"
+  ) fails Problem.lines_run_together(2)
+  expect parse(
+    "when,who,what,\"notes\n2027-01-03,Bo,bins,nails 6\"\n2027-01-04,Al,bins,\n"
+  ) fails Problem.lines_run_together(1)
+}
+
 test "a cell may still have several lines, with commas or a date in them" {
   job = each("wash, dry\nfold, put away", "due on\n2027-01-03, late", "bins, 2027-01-03, late")
   expect jobs(with_header("2027-01-04,Al,\"{job}\"")) == ["Al: {job.replace("\n", " ")}"]
