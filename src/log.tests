@@ -194,6 +194,27 @@ test "a flawed line is reported wherever it is" (lines: Lines, style: Style, fla
   expect complaint(written(rows, style)).starts_with("line {index + 2}: ")
 }
 
+type When = readable | blank | mistyped
+
+test "a log with dittos is refused, wherever they are" (
+  lines: Lines,
+  style: Style,
+  column: u8,
+  places: [(u8, When); 2],
+) {
+  var rows = (lines + lines).map(line => line.cells())
+  for (place, when) in places {
+    edit cells = rows[Int(place) % rows.size]
+    if when is not :readable {
+      cells[0] = if when is :blank { "" } else { "4/1/2027" }
+    }
+
+    cells[Int(column) % cells.size] = "\""
+  }
+
+  expect complaint(written(rows, Style { ..style, quotes_all: false })).starts_with("line ")
+}
+
 fn complaint(text: Str) -> Text {
   _ = parse(text) catch problem { return "{problem}" }
   "none"
