@@ -91,15 +91,29 @@ fn person_key(name: Str) -> Text {
   unicode.name_key(unicode.split_where(name, unicode.is_default_ignorable).join(""))
 }
 
-// To CSV, two stray quote marks, such as dittos, make one cell of all that's between them. A cell
-// that was meant to have several lines is unlikely to hold a whole row, with a date in it.
-fn has_swallowed_a_line(cell: Str, separator: csv.Separator, columns: Size) -> Bool {
-  if cell.find_in(line_ends) is none { return false }
+// A ditto is a quote mark that's alone in its cell, so a separator or a line's end is next to it.
+fn is_between_dittos(cell: Str, separator: csv.Separator) -> Bool {
+  inside = cell.trim_chars(" ")
+  [inside.bytes.first(), inside.bytes.last()].all(
+    end => end is some(byte) and (byte == separator or line_ends.has(byte))
+  )
+}
+
+fn has_a_dated_row(cell: Str, separator: csv.Separator, columns: Size) -> Bool {
   pieces = cell.split(separator).list()
   pieces.size >= columns
     and pieces.any(
       piece => piece.split_in(line_ends).any(part => parse_time(tidy(part)) is not none)
     )
+}
+
+// To CSV, two stray quote marks make one cell of all that's between them. A cell that was meant to
+// have several lines is unlikely to look like that.
+fn has_swallowed_a_line(row: [Text], separator: csv.Separator) -> Bool {
+  row.any(
+    cell => cell.find_in(line_ends) is not none
+      and (is_between_dittos(cell, separator) or has_a_dated_row(cell, separator, row.size))
+  )
 }
 
 fn column_key(heading: Str) -> Text { heading.trim().lower_ascii() }
@@ -119,6 +133,7 @@ fn read_rows(text: Str) -> Log {
   separator = separator_of(text) else csv.guess_separator(text)
   repaired = csv.repair(text, separator, leniency)
   var rows = csv.named_reader(repaired, separator)
+  if has_swallowed_a_line(rows.names, separator) { fail Problem.lines_run_together(rows.line) }
   rows.rename_columns(column_key)
   for column in required_columns {
     if not rows.names.has(column) { fail Problem.missing_column(column) }
@@ -133,9 +148,7 @@ fn read_rows(text: Str) -> Log {
     }
 
     if rows.row.all(cell => cell.is_blank()) { continue }
-    if rows.row.any(cell => has_swallowed_a_line(cell, separator, rows.names.size)) {
-      fail Problem.lines_run_together(rows.line)
-    }
+    if has_swallowed_a_line(rows.row, separator) { fail Problem.lines_run_together(rows.line) }
 
     name = tidy(rows.get("who"))
     if name.is_empty() { fail Problem.no_name(rows.line) }

@@ -81,7 +81,12 @@ test "nor can they hide a line that has no good date, or join the first line to 
 }
 
 test "a cell may still have several lines, with commas or a date in them" {
-  job = each("wash, dry\nfold, put away", "due on\n2027-01-03, late", "bins, 2027-01-03, late")
+  job = each(
+    "wash, dry\nfold, put away",
+    "due on\n2027-01-03, late",
+    "bins, 2027-01-03, late",
+    "shopping\nmilk, eggs, bread",
+  )
   expect jobs(with_header("2027-01-04,Al,\"{job}\"")) == ["Al: {job.replace("\n", " ")}"]
 }
 
