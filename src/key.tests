@@ -12,3 +12,9 @@ test "a long job is cut short" {
   expect entries(palette).map(entry => entry.label)
     == ["looked everywhere for the...", "doing nothing"]
 }
+
+test "a kind is spelled as the log first has it, in small letters" {
+  deeds = ["Fußboden", "FUSSBODEN", "Καθαρισμός"].map(job => Deed { at: 0, job })
+  expect entries(Palette.new(deeds)).map(entry => entry.label)
+    == ["fußboden", "καθαρισμός", "doing nothing"]
+}
