@@ -1,3 +1,4 @@
+import unicode
 import ./log { Deed }
 
 test "every entry is in one row, in order, and no row is too wide" (jobs: List<Text>) {
@@ -17,4 +18,15 @@ test "a kind is spelled as the log first has it, in small letters" {
   deeds = ["Fußboden", "FUSSBODEN", "Καθαρισμός"].map(job => Deed { at: 0, job })
   expect entries(Palette.new(deeds)).map(entry => entry.label)
     == ["fußboden", "καθαρισμός", "doing nothing"]
+}
+
+test "the key changes no small letter, in any alphabet" {
+  for code in u32(0x80)..0x2000 {
+    letter = Char.of(code) else panic("these are all characters")
+    if not unicode.is_lower(letter) { continue }
+    deed = Deed { at: 0, job: "{letter}" }
+    for given in [deed, Deed { ..deed, kind: deed.job }] {
+      expect entries(Palette.new([given]))[0].label == deed.job
+    }
+  }
 }
