@@ -21,7 +21,7 @@ fn Entry.width(self) -> F64 { symbol_width + lettering.width_of(@label, text_siz
 fn entries(palette: Palette) -> List<Entry> {
   var all = palette.crayons.map((kind, crayon) => Entry {
     symbol: :segment(crayon),
-    label: unicode.truncate(kind, max_label_columns, "..."),
+    label: unicode.truncate(palette.spelling(kind), max_label_columns, "..."),
   })
 
   all.push(Entry { symbol: :leaf, label: "doing nothing" })

@@ -45,21 +45,29 @@ fn Everyday.matches(self, words: Str) -> Bool {
 
 // The log's own word for the kind comes first. A job that isn't recognized is a kind by itself.
 fn kind_of(deed: Deed) -> Text {
-  if not deed.kind.is_empty() { return unicode.name_key(deed.kind) }
+  if not deed.kind.is_empty() { return unicode.lower(deed.kind) }
   job = unicode.name_key(deed.job)
   words = " {unicode.split_where(job, c => not unicode.is_letter(c)).join(" ")} "
-  everyday = Everyday.all.first_where(kind => kind.matches(words)) else return job
+  everyday =
+    Everyday.all.first_where(kind => kind.matches(words)) else return unicode.lower(deed.job)
   everyday.name
 }
 
-// The poster's key: which crayon stands for which kind, commonest kind first.
-pub type Palette { pub readonly crayons: Map<Text, Crayon> }
+// The poster's key: which crayon stands for which kind, commonest kind first. A kind may be
+// spelled in several ways, so both maps go by a form of it that's only for comparing.
+pub type Palette { pub readonly crayons: Map<Text, Crayon>, spellings: Map<Text, Text> }
 
 // Other kinds get the crayons that this log's everyday kinds don't need. When those run out, the
 // rarest kinds share the gray one, as odd jobs.
 pub fn Palette.new(deeds: [Deed]) -> Palette {
-  var counts = Map<Text, Int>()
-  for deed in deeds { counts.increment(kind_of(deed)) }
+  var counts = Map<Text, Int>(), spellings = Map<Text, Text>()
+  spellings[odd_jobs] = odd_jobs
+  for deed in deeds {
+    spelled = kind_of(deed)
+    kind = unicode.name_key(spelled)
+    counts.increment(kind)
+    if not spellings.has(kind) { spellings[kind] = spelled }
+  }
 
   taken = Everyday.all.filter(kind => counts.has(kind.name)).map(kind => kind.crayon)
   var spare = Crayon.all.filter(crayon => crayon != :gray and not taken.has(crayon)).reversed()
@@ -74,7 +82,13 @@ pub fn Palette.new(deeds: [Deed]) -> Palette {
     }
   }
 
-  Palette { crayons }
+  Palette { crayons, spellings }
 }
 
-pub fn Palette.crayon_for(self, deed: Deed) -> Crayon { @crayons.get(kind_of(deed)) else :gray }
+pub fn Palette.spelling(self, kind: Str) -> Text {
+  @spellings.get(kind) else panic("a kind that has a crayon has a spelling")
+}
+
+pub fn Palette.crayon_for(self, deed: Deed) -> Crayon {
+  @crayons.get(unicode.name_key(kind_of(deed))) else :gray
+}
