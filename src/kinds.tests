@@ -20,6 +20,11 @@ test "an everyday kind keeps its crayon, though a commoner kind wants one first"
   expect palette.crayons.values() == [:red, :blue]
 }
 
+test "an invisible character doesn't make another kind" {
+  deeds = ["homework", "homework\u{200b}", "hoo\u{ad}vered"].map(job => did(job))
+  expect Palette.new(deeds).crayons.keys() == ["homework", "cleaning"]
+}
+
 test "when the crayons run out, the rarest kinds are odd jobs" {
   deeds = List.filled_by(20, n => did("job {n}")) + [did("job 19")]
   palette = Palette.new(deeds)

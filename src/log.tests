@@ -21,6 +21,22 @@ test "an invisible character doesn't split a person in two" {
   expect jobs(with_header("2027-01-04,Dad,a\n2027-01-05,{pasted},b\n")) == ["Dad: a+b"]
 }
 
+test "nor does a phone's curly apostrophe, or a blank that isn't a space" {
+  pasted = each("D’Arcy", "D'Arcy\u{2800}")
+  expect jobs(with_header("2027-01-04,D'Arcy,a\n2027-01-05,{pasted},b\n")) == ["D'Arcy: a+b"]
+}
+
+test "a name has to have something to see" {
+  expect with_header("2027-01-04,{each("\u{2800}", "\u{301}")},a") fails Problem.no_name(2)
+}
+
+test "a pasted heading doesn't lose the kinds" {
+  log = parse(
+    "when,who,what,kind{each("\u{a0}", "\u{200b}")}\n2027-01-04,Al,cooked the books,admin"
+  )
+  expect log.people[0].deeds[0].kind == "admin"
+}
+
 test "a line with no job adds a person, and its date counts toward the period" {
   log = with_header(",Dad,\n2027-01-09,Gran,\n\n,,\n2027-01-04 23:59,Mum,bins\n")
   expect jobs(log) == ["Dad: ", "Gran: ", "Mum: bins"]
