@@ -1,4 +1,5 @@
 // These tests read the finished SVG, and compare it with the log's own lines.
+import unicode
 import ./handwriting { read_lines }
 import ./picture { Group, between, groups, marks_in, page_of }
 
@@ -194,4 +195,30 @@ test "a kind that the log gives has one color, which the key names and no other 
     kind = segment.title.cut_last(' ').1?.to_int() else panic("the job ends with its kind's number")
     expect colors.get(if kind < 14 { "kind {kind}" } else { "odd jobs" }) == wax_of(segment)
   }
+}
+
+// Returns the joints and the color of every segment, which show whose each is and what kind.
+fn stripes(text: Str) -> List<(crayon.Point, Text)> {
+  groups(paint(log.parse(text), "Us", 1), "segment")
+    .map(segment => (end_of(segment, 2), wax_of(segment)))
+}
+
+test "an invisible character changes no insect, wherever it is in the log" (
+  position: u8,
+  choice: u16,
+) {
+  text = """
+    when,who,what,kind
+    2027-02-01 09:30,Mary Jo,washing up,
+    2027-02-02,Mary Jo,homework,
+    2027-02-03,Al,homework,
+    2027-02-04,Al,cooked the books,admin
+    2027-02-05,Al,filing,admin
+    """
+  invisible = List
+    .filled_by(0x2100, code => Char.of(u32(code)) else panic("these are all characters"))
+    .filter(unicode.is_default_ignorable)
+  at = Int(position) % (text.size + 1)
+  expect stripes("{text[..at]}{invisible[Int(choice) % invisible.size]}{text[at..]}")
+    == stripes(text)
 }
