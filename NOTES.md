@@ -27,8 +27,9 @@
 - A date on a line with no job counts toward those days, so it can stretch the poster up to today.
 - A date with no time is noon. Times are read to the second. One with an offset, as in
   `2027-01-04T18:30:00+02:00`, is converted to UTC, and others are taken as they're written.
-- Names that differ only in case, spacing or invisible characters are one person, shown as first
-  spelled. Two identical lines are two chores.
+- Names that differ only in case, extra spaces, invisible characters or a curly apostrophe are one
+  person, shown as first spelled. The same goes for kinds and for the columns' headings. Turkish ı
+  and İ don't match I and i. Two identical lines are two chores.
 - Columns may come in any order, and extra ones are ignored. Semicolons, tabs or bars may separate
   them, and the first line says which. A log with no date in it is refused, and so is one with two
   columns of the same name.

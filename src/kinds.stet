@@ -1,6 +1,6 @@
 // Sorts jobs into kinds, and gives each kind a crayon.
 import unicode
-import ./log { Deed }
+import ./log { Deed, comparable }
 
 // Leaf green and bark brown are left out, so that work can't be mistaken for camouflage.
 pub table Crayon | wax: Str {
@@ -46,7 +46,7 @@ fn Everyday.matches(self, words: Str) -> Bool {
 // The log's own word for the kind comes first. A job that isn't recognized is a kind by itself.
 fn kind_of(deed: Deed) -> Text {
   if not deed.kind.is_empty() { return unicode.lower(deed.kind) }
-  job = unicode.name_key(deed.job)
+  job = comparable(deed.job)
   words = " {unicode.split_where(job, c => not unicode.is_letter(c)).join(" ")} "
   everyday =
     Everyday.all.first_where(kind => kind.matches(words)) else return unicode.lower(deed.job)
@@ -54,7 +54,7 @@ fn kind_of(deed: Deed) -> Text {
 }
 
 // The poster's key: which crayon stands for which kind, commonest kind first. A kind may be
-// spelled in several ways, so both maps go by a form of it that's only for comparing.
+// spelled in several ways, so both maps go by its `comparable` form.
 pub type Palette { pub readonly crayons: Map<Text, Crayon>, spellings: Map<Text, Text> }
 
 // Other kinds get the crayons that this log's everyday kinds don't need. When those run out, the
@@ -64,7 +64,7 @@ pub fn Palette.new(deeds: [Deed]) -> Palette {
   spellings[odd_jobs] = odd_jobs
   for deed in deeds {
     spelled = kind_of(deed)
-    kind = unicode.name_key(spelled)
+    kind = comparable(spelled)
     counts.increment(kind)
     if not spellings.has(kind) { spellings[kind] = spelled }
   }
@@ -90,5 +90,5 @@ pub fn Palette.spelling(self, kind: Str) -> Text {
 }
 
 pub fn Palette.crayon_for(self, deed: Deed) -> Crayon {
-  @crayons.get(unicode.name_key(kind_of(deed))) else :gray
+  @crayons.get(comparable(kind_of(deed))) else :gray
 }

@@ -71,7 +71,7 @@ fn including(period: Period?, at: Second) -> Period {
 
 // A date by itself counts as noon.
 fn parse_time(text: Str) -> Second? {
-  stamp = text.replace(" ", "T")
+  stamp = without_invisibles(text).replace(" ", "T")
   if time.parse(stamp) is some(moment) { return moment.ms().floor_div(1000) }
 
   (date, clock) = stamp.cut('T')
@@ -80,15 +80,28 @@ fn parse_time(text: Str) -> Second? {
   day.day_number() * seconds_per_day + time_of_day.ms_since_midnight() / 1000
 }
 
-// Puts a cell on one line, with single spaces. A cell with nothing visible in it becomes empty.
-fn tidy(cell: Str?) -> Text {
-  words = unicode.split_where(cell else "", c => c.is_space() or unicode.category(c) is :control)
-  words.filter(word => word.chars.any(c => not unicode.is_default_ignorable(c))).join(" ")
+// U+2800 is a Braille cell with no dots, which people paste where a space isn't allowed.
+fn is_gap(c: Char) -> Bool {
+  c.is_space() or unicode.category(c) is :control or c == '\u{2800}'
 }
 
-// A pasted name may bring invisible characters with it, which don't make it someone else's.
-fn person_key(name: Str) -> Text {
-  unicode.name_key(unicode.split_where(name, unicode.is_default_ignorable).join(""))
+fn can_be_seen(c: Char) -> Bool {
+  unicode.char_width(c) > 0 and not unicode.is_default_ignorable(c)
+}
+
+// Puts a cell on one line, with single spaces. A cell with nothing visible in it becomes empty.
+fn tidy(cell: Str?) -> Text {
+  unicode.split_where(cell else "", is_gap).filter(word => word.chars.any(can_be_seen)).join(" ")
+}
+
+// Pasted text may bring invisible characters with it, and a phone curls its apostrophes. Names,
+// kinds and headings are all compared in this form, so that neither makes any difference.
+pub fn comparable(text: Str) -> Text {
+  unicode.name_key(without_invisibles(tidy(text)).replace("’", "'"))
+}
+
+fn without_invisibles(text: Str) -> Text {
+  unicode.split_where(text, unicode.is_default_ignorable).join("")
 }
 
 // A ditto is a quote mark that's alone in its cell, so a separator or a line's end is next to it.
@@ -116,15 +129,13 @@ fn has_swallowed_a_line(row: [Text], separator: csv.Separator) -> Bool {
   )
 }
 
-fn column_key(heading: Str) -> Text { heading.trim().lower_ascii() }
-
 // Returns the separator that splits the first line into a log's columns.
 fn separator_of(text: Str) -> csv.Separator? {
   separators.first_where(separator => {
     repaired = csv.repair(text, separator, leniency)
     var rows = csv.reader(repaired, separator)
     has_header = rows.next() catch csv.ParseError(_) { false }
-    has_header and required_columns.all(column => rows.row.map(column_key).has(column))
+    has_header and required_columns.all(column => rows.row.map(comparable).has(column))
   })
 }
 
@@ -134,7 +145,7 @@ fn read_rows(text: Str) -> Log {
   repaired = csv.repair(text, separator, leniency)
   var rows = csv.named_reader(repaired, separator)
   if has_swallowed_a_line(rows.names, separator) { fail Problem.lines_run_together(rows.line) }
-  rows.rename_columns(column_key)
+  rows.rename_columns(comparable)
   for column in required_columns {
     if not rows.names.has(column) { fail Problem.missing_column(column) }
   }
@@ -152,7 +163,7 @@ fn read_rows(text: Str) -> Log {
 
     name = tidy(rows.get("who"))
     if name.is_empty() { fail Problem.no_name(rows.line) }
-    edit person = people.get_or_insert(person_key(name), Person { name, deeds: [] })
+    edit person = people.get_or_insert(comparable(name), Person { name, deeds: [] })
 
     // A line with no job only says that someone lives here, so it needs no date.
     written = tidy(rows.get("when"))
