@@ -21,6 +21,19 @@ for out in log.csv ./log.csv hard.csv soft.csv; do
   refused - -o "$out" < log.csv
 done
 
+# Here the system can't say which file the log came from.
+kept() {
+  status=0
+  "$PROGRAM" "$@" 2> message || status=$?
+  cmp log.csv original.csv
+  test "$status" = 1
+  test "$(cat message)" = "stick-portrait: --out is a chore log, which would be lost"
+}
+
+cat log.csv | kept - -o log.csv
+cat log.csv | kept /dev/stdin -o soft.csv
+kept - -o log.csv <> log.csv
+
 # Any other file may be written, whether it's new or not, and wherever the log comes from.
 "$PROGRAM" log.csv > printed.svg
 "$PROGRAM" - -o new.svg < log.csv
