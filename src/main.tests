@@ -35,6 +35,32 @@ test "the log is never overwritten" with scenarios {
   })
 }
 
+test "no chore log is overwritten, wherever the poster's own log comes from" with scenarios {
+  other = each(
+    chores,
+    "\u{feff}\"Who\";Notes;What;When\r\n",
+    "\nwhen, who, what\rsoon, Dad\r",
+    chores + "2027-01-05,Zoë,bins\n".repeat(5000),
+  )
+
+  source = each("log.csv", "-")
+  with_tool(() => {
+    write_file("other.csv", other)
+    expect run_command("{source} -o other.csv", input: chores)
+      == refusal("--out is a chore log, which would be lost")
+    expect read_file("other.csv") == other
+  })
+}
+
+test "any other file is replaced" with scenarios {
+  earlier = each("", "last week", "when,who\n", "<svg>\n<title>when,who,what</title>\n")
+  with_tool(() => {
+    write_file("poster.svg", earlier)
+    expect run_command("- -o poster.svg", input: chores) == CommandResult {}
+    expect read_file("poster.svg") == run_command("log.csv").stdout
+  })
+}
+
 test "a bad log is explained, and last week's poster is kept" with scenarios {
   with_tool(() => {
     write_file("poster.svg", "last week")
