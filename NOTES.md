@@ -19,7 +19,7 @@
 5. Everyone's face and name can be seen.
 6. The prize goes to whoever did the most, and "(we think)" to whoever did the least.
 7. A line of the log that can't be read is reported, and never skipped. `--out` never overwrites
-   the file that's named as the log, or redirected to standard input.
+   the file that's named as the log, or any other whose first line names a log's columns.
 
 ## Other rules
 - The poster covers whole days, from the log's first date to its last. The time before someone's

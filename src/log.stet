@@ -139,6 +139,8 @@ fn separator_of(text: Str) -> csv.Separator? {
   })
 }
 
+pub fn has_header(text: Str) -> Bool { separator_of(text) is not none }
+
 fn read_rows(text: Str) -> Log {
   // If none does, the log will be refused, and a guess helps to say why.
   separator = separator_of(text) else csv.guess_separator(text)

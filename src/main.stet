@@ -3,6 +3,8 @@ import io
 import ./log
 import ./poster
 
+const max_header_bytes = 65_536
+
 // All that's ever written is one poster, and only once the whole log has been accepted.
 claim never uses files except [files.read, io.save_or_print]
 claim before io.save_or_print(_, _) { log.parse returned _ and not io.save_or_print called }
@@ -21,30 +23,25 @@ Options is cli.Cli {
   log as "LOG", out as "-o --out FILE", title as "--title TEXT", seed as "--seed N"
 }
 
-type Failure = not_utf8 | would_overwrite_log
+type Failure = not_utf8 | out_is_the_log | out_is_a_log
 
 Failure is Shown {
   fn text(self) -> LogLine {
     match self {
       :not_utf8 => "the log isn't UTF-8 text"
-      :would_overwrite_log => "--out is the log itself"
+      :out_is_the_log => "--out is the log itself"
+      :out_is_a_log => "--out is a chore log, which would be lost"
     }
   }
 }
 
-// Standard input has no name to compare, but it may be redirected from the file that `out` names.
-fn read_standard_input(out: Path?) -> List<u8> {
-  file = io.open_stdin() else return io.read_stdin()
-  if out is some(path) and io.stat(path) is some(stat) and stat.is_same_file(file.stat()) {
-    fail Failure.would_overwrite_log
-  }
-
-  file.read_all()
-}
-
-fn read_named(input: Path, out: Path?) -> List<u8> {
-  if out is some(path) and io.is_same_file(input, path) { fail Failure.would_overwrite_log }
-  io.reader(input).read_all()
+// A log that's piped in can't be traced to its file, so this goes by what's in the file.
+fn holds_a_log(path: Path) -> Bool {
+  stat = io.stat(path) else return false
+  if stat.kind is not :file or stat.size == 0 { return false }
+  var start = List<u8>()
+  io.open(path).read_with(max_bytes: max_header_bytes, chunk => start.extend(chunk))
+  log.has_header(start.utf8_lossy())
 }
 
 fn run(options: Options) {
@@ -55,12 +52,18 @@ fn run(options: Options) {
     }
   }
 
-  out = options.out?.path()
-  contents = match options.log.path() {
-    some(input) => read_named(input, out)
-    none => read_standard_input(out)
+  // Nor is it any other chore log.
+  claim before io.save_or_print(target, _) {
+    if target is some(saved) { holds_a_log(saved) returned false }
   }
 
+  (source, out) = (options.log.path(), options.out?.path())
+  if out is some(path) {
+    if source is some(named) and io.is_same_file(named, path) { fail Failure.out_is_the_log }
+    if holds_a_log(path) { fail Failure.out_is_a_log }
+  }
+
+  contents = io.reader_or_stdin(source).read_all()
   text = contents.utf8() else fail Failure.not_utf8
   svg = poster.paint(log.parse(text), options.title, options.seed)
   io.save_or_print(out, add => add(svg))

@@ -39,7 +39,8 @@ test "no chore log is overwritten, wherever the poster's own log comes from" wit
   other = each(
     chores,
     "\u{feff}\"Who\";Notes;What;When\r\n",
-    "\nwhen, who, what\rsoon, Dad\r",
+    "\nwhen, who, what\nsoon, Dad\n",
+    "when, who, what\rsoon, Dad\r",
     chores + "2027-01-05,Zoë,bins\n".repeat(5000),
   )
 
