@@ -95,3 +95,22 @@ test "whoever did more holds their head higher" (family: Family) {
 }
 
 test "and in awkward households" { check_ranking(each_awkward_portrait()) }
+
+// Returns the y of the highest antenna's tip.
+fn tip_of(portrait: Portrait, sitter: families.Sitter) -> F64 {
+  head = portrait.head(sitter)
+  dots = picture.marks_in(portrait.svg)
+    .filter(mark => mark.stroke == "#e5312b" and mark.points.size == 2)
+  tips = dots.filter(dot => (dot.points[0].x - head.center().x).abs() < 90 and dot.thickness > 12)
+  expect tips.size == 2
+  min(tips[0].box().top, tips[1].box().top)
+}
+
+test "straining antennae don't overturn a close race" {
+  portrait = families.steady_portrait([400, 399, 0], 11)
+  expect tip_of(portrait, portrait.sitters[0]) < tip_of(portrait, portrait.sitters[1])
+}
+
+test "a shrub's head isn't above that of someone who did one chore" {
+  check_ranking(families.steady_portrait([700, 1, 0], 0))
+}

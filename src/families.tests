@@ -80,6 +80,10 @@ pub fn Family.portrait(self) -> Portrait {
   paint(@people.map(((chores, habit)) => (Int(chores), habit)), @first_name, @seed)
 }
 
+pub fn steady_portrait(counts: [Int], seed: u64) -> Portrait {
+  paint(counts.map(count => (count, Habit.steady)), 0, seed)
+}
+
 // The log of a year or two, which has far more chores than a `Family` does.
 pub type ManyChores = Int where 79 <= it <= 1500
 pub data BusyFamily { most: ManyChores, others: [(u8, Habit); 2], seed: u64 }
