@@ -114,3 +114,14 @@ test "straining antennae don't overturn a close race" {
 test "a shrub's head isn't above that of someone who did one chore" {
   check_ranking(families.steady_portrait([700, 1, 0], 0))
 }
+
+test "one more chore raises both the head and the antennae, at any size" (
+  most: families.ManyChores,
+  few: families.Chores,
+  seed: u64,
+) {
+  portrait = families.steady_portrait([most, most - 1, few + 1, few], seed)
+  check_ranking(portrait)
+  tips = portrait.sitters.map(sitter => tip_of(portrait, sitter))
+  for i in 1..tips.size { expect tips[i - 1] < tips[i] }
+}
