@@ -5,6 +5,7 @@ import ./prize
 
 const skin = "#e3d56a"
 const antenna_tip = "#e5312b"
+const head_half_height = face_radius - 4  // The same for all, or it could upset the ranking.
 
 fn eye(edit sheet: Sheet, center: Point, radius: F64, gaze: Point) {
   white = oval(center, radius, radius * 1.1)
@@ -14,6 +15,7 @@ fn eye(edit sheet: Sheet, center: Point, radius: F64, gaze: Point) {
 }
 
 // The antennae of the keen strain upward until they quiver. Those of the idlest have given up.
+// They only wobble sideways, since a chore may be worth less height than a wobble.
 pub fn draw_antennae(edit sheet: Sheet, figure: Figure) {
   for side in [-1.0, 1.0] {
     if figure.standing is :idlest {
@@ -22,18 +24,18 @@ pub fn draw_antennae(edit sheet: Sheet, figure: Figure) {
       sheet.dot(droop[3], antenna_tip, 13)
     } else {
       stalk = around(figure.face(), side, [(16, -30), (32, -78), (27, -128), (35, -180)])
-        .map(at => sheet.near(at, 4))
+        .map(at => at + point(sheet.between(-4, 4), 0))
       sheet.curve(stalk, ink, 4)
       sheet.dot(stalk[3], antenna_tip, 15)
-      sheet.curve(around(stalk[3], side, [(14, -10), (18, 2), (14, 14)]), ink, 2)
-      sheet.curve(around(stalk[3], side, [(23, -7), (26, 2), (23, 10)]), ink, 2)
+      sheet.curve(around(stalk[3], side, [(14, -5), (18, 7), (14, 19)]), ink, 2)
+      sheet.curve(around(stalk[3], side, [(23, -2), (26, 7), (23, 15)]), ink, 2)
     }
   }
 }
 
 // The idlest's head has gone as green as the shrub, so all that shows is a pair of sleepy eyes.
 fn draw_lurker(edit sheet: Sheet, center: Point) {
-  sheet.color_in(oval(center, face_radius + 6, face_radius - 2), "#2f9142", 6)
+  sheet.color_in(oval(center, face_radius + 6, head_half_height), "#2f9142", 6)
   for side in [-1.0, 1.0] {
     socket = center + point(26 * side, 0)
     eye(edit sheet, socket, 25, point(-0.7, 0.5))
@@ -78,7 +80,7 @@ pub fn draw(edit sheet: Sheet, figure: Figure, rival: Point, seat: Int) {
   center = figure.face()
   if figure.standing is :idlest { return draw_lurker(edit sheet, center) }
 
-  head = oval(center, face_radius - 2, face_radius - 4)
+  head = oval(center, face_radius - 2, head_half_height)
   sheet.color_in(head, skin, 5)
   sheet.ring(head, ink, 3.5)
   is_winner = figure.standing is :winner
