@@ -7,6 +7,7 @@ const max_header_bytes = 65_536
 
 // All that's ever written is one poster, and only once the whole log has been accepted.
 claim never uses files except [files.read, io.save_or_print]
+claim never uses Stdout except [io.save_or_print, cli.read, cli.report]  // cli prints the help.
 claim before io.save_or_print(_, _) { log.parse returned _ and not io.save_or_print called }
 
 // Draws a chore log as a crayon portrait of stick insects, in SVG.
