@@ -6,6 +6,17 @@
 - **Who is "the idlest"?** We take whoever did the fewest deeds, and everyone who ties with them.
   That needn't be the one with the longest lapse. If all did the same number, and it isn't zero,
   all win and nobody is a shrub.
+- **Which gives way, the idlest's shrub or "a longer lapse always grows more"?** The shrub does. If
+  Dad does one chore a week for a year, and Gran does 60 in one month, then Gran is the big bush
+  and Dad has a few sprigs, though he gets the arrow. Calling the leafiest the idlest would mend it.
+- **Does every lapse have to be seen?** All of them grow something, but one that's less than about
+  a fiftieth of the longest may be a bud that hides behind the body. If someone did nothing all
+  year, another's week off is lost. A smallest leaf would show it, but would cover busy insects.
+- **Should a time with an offset keep its own date?** It's converted to UTC, so 18:30 at -08:00 is
+  dated the next day, and may be out of order among times that have no offset.
+- **Should a job's verb or its object decide its kind?** A fixed order of cues does, so "planted
+  bulbs" is fixing, "cooked hot dogs" is pets, and "nothing" is a chore. A `kind` column overrides
+  the guess.
 - **Does "a longer lapse always grows more foliage" hold between posters?** We take it to hold
   within one poster, across all of its insects. Each poster has its own scale, so that a weekend
   and a year can both have a shrub.
@@ -40,11 +51,14 @@
   would give somebody more than two.
 - A shrub's foliage leans toward its eyes, and its small clumps spread out around them. A big clump
   near the tail rests on the grass. Their twigs still start at the quiet joint.
+- Two people who tie may differ in height, by less than a segment, since their poses differ.
 - The keenest stand in the middle. The idlest crouches, so its height understates its chores, and
   leaves may partly hide its segments, but nobody else's. The number under each insect is exact.
 - Segments shrink so that the tallest insect fits, and are plain bands beyond 78 chores. Bands too
-  thin to see blend into a sample of their colors. The poster widens for more people and longer names.
+  thin to see blend into a sample of their colors. The poster widens for more people and longer
+  names, but not for tallies, which touch from about 200,000 chores each.
 - There are 14 crayons for kinds. Beyond that, the rarest unrecognized kinds are gray "odd jobs".
+  The key cuts a kind short at 28 characters, so two long ones may read the same.
 - Names are hand-lettered in the Latin alphabet, with the common accents. A line with any other
   character uses the viewer's fonts.
 - The same log, title and seed always give the same poster.
