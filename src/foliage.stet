@@ -88,6 +88,8 @@ fn sizes(foliage: Foliage, scale: growth.Scale) -> List<F64> {
 // fill it, or many small ones would hide each other. The smaller a clump, the further it may go.
 fn place_in_shrub(figure: Figure, joint: Int, pieces: i128) -> Point {
   room = max(growth.distance(growth.shrub_pieces) - 2 * growth.distance(pieces), 0)
+
+  // Like the golden ratio on a line, these two steps spread any number of places evenly on a disc.
   share = (0.5 + 0.754878 * F64(joint)).floor_mod(1)
   outward = crayon.heading(tau * 0.56984 * F64(joint)) * room * share.sqrt()
   figure.joints[joint].mix(figure.face(), 0.35) + outward
