@@ -9,6 +9,7 @@ pub const half_width = 17.0
 // Shorter segments than this have no room for an outline each, and are drawn as plain bands.
 const min_outlined = 12.0
 const undercoat_length = 3.0
+const undercoat_overlap = 4.5  // More than the length, to reach past a fold in the next stroke.
 
 // A segment is pinched at each end, like bamboo.
 fn outline(lower: Point, upper: Point) -> List<Point> {
@@ -42,7 +43,7 @@ fn draw_undercoat(edit sheet: Sheet, figure: Figure, segment: F64, palette: Pale
   stride = (undercoat_length / segment).ceil().to_int() else panic("a segment has a length")
   for first in 0..deeds.size by stride {
     (lower, upper) = (figure.joints[first], figure.joints[min(first + stride, deeds.size)])
-    beyond = upper + (upper - lower).normalize_or_zero() * undercoat_length
+    beyond = upper + (upper - lower).normalize_or_zero() * undercoat_overlap
     band(edit sheet, lower, beyond, palette.crayon_for(deeds[first]).wax, 2 * half_width - 5)
   }
 }

@@ -66,8 +66,7 @@ fn is_solid_at(band: Mark, at: Point) -> Bool {
   1 < up < length - 1 and across.abs() < band.thickness / 2 - 1
 }
 
-test "a body is solid wax, however thin its segments are" (family: BusyFamily) {
-  portrait = family.portrait()
+fn check_solid(portrait: Portrait) {
   bands =
     picture.marks_in(portrait.svg).filter(mark => mark.tag == "line" and mark.stroke == dishes_wax)
   for sitter in portrait.sitters {
@@ -77,6 +76,14 @@ test "a body is solid wax, however thin its segments are" (family: BusyFamily) {
       expect is_at_an_end or bands.any(band => is_solid_at(band, joints[i]))
     }
   }
+}
+
+test "a body is solid wax, however thin its segments are" (family: BusyFamily) {
+  check_solid(family.portrait())
+}
+
+test "so is the corner where a crouching body folds" {
+  check_solid(families.steady_portrait([314, 163], 0))
 }
 
 fn check_ranking(portrait: Portrait) {
