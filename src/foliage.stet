@@ -90,8 +90,10 @@ fn place_in_shrub(figure: Figure, joint: Int, pieces: i128) -> Point {
   room = max(growth.distance(growth.shrub_pieces) - 2 * growth.distance(pieces), 0)
 
   // Like the golden ratio on a line, these two steps spread any number of places evenly on a disc.
-  share = (0.5 + 0.754878 * F64(joint)).floor_mod(1)
-  outward = crayon.heading(tau * 0.56984 * F64(joint)) * room * share.sqrt()
+  // The neck's clump is first, and goes straight up, so that the head doesn't poke out of the top.
+  place = F64(figure.joints.size - 1 - joint)
+  share = (0.5 + 0.754878 * place).floor_mod(1)
+  outward = crayon.heading(tau * 0.56984 * place) * room * share.sqrt()
   figure.joints[joint].mix(figure.face(), 0.35) + outward
 }
 

@@ -1,5 +1,4 @@
 // These tests look for the leaves and bark in the finished SVG.
-import arrays
 import ./families { Family, Portrait, Sitter, each_awkward_portrait }
 import ./log
 import ./picture { Mark, Stamp, box_around, definitions, groups, page_of }
@@ -136,6 +135,10 @@ test "one chore for every dozen of Mum's doesn't save Dad from being a shrub" {
   check_shrub(portrait, portrait.sitters[1])
 }
 
+test "the head doesn't poke out of the top of its shrub" {
+  check_shrubs(families.steady_portrait([19, 21, 18], 1))
+}
+
 // Nobody is idler than the idlest if all of them spread their chores evenly.
 fn check_shrubs(portrait: Portrait) {
   for sitter in portrait.sitters {
@@ -149,7 +152,7 @@ test "among steady workers the idlest is a shrub" (family: Family) {
 }
 
 test "however much they all did" (most: families.ManyChores, shares: [u8; 2]) {
-  others = arrays.map(shares, share => (share, families.Habit.steady))
+  others = [(shares[0], families.Habit.steady), (shares[1], families.Habit.steady)]
   check_shrubs(families.BusyFamily { most, others, seed: 0 }.portrait())
 }
 
