@@ -1,38 +1,30 @@
 # Notes
 
 ## Open questions about the spec
-- **Does "match the log" mean the order of its lines, or of its times?** We take times, since a
-  lapse between two deeds means nothing otherwise. Deeds at the same second keep the log's order.
-- **Who is "the idlest"?** We take whoever did the fewest deeds, and everyone who ties with them.
-  That needn't be the one with the longest lapse. If all did the same number, and it isn't zero,
-  all win and nobody is a shrub.
 - **Which gives way, the idlest's shrub or "a longer lapse always grows more"?** The shrub does. If
   Dad does one chore a week for a year, and Gran does 60 in one month, then Gran is the big bush
   and Dad has a few sprigs, though he gets the arrow. Calling the leafiest the idlest would mend it.
-- **Does every lapse have to be seen?** All of them grow something, but one that's less than about
-  a fiftieth of the longest may be a bud that hides behind the body. If someone did nothing all
-  year, another's week off is lost. A smallest leaf would show it, but would cover busy insects.
 - **Should a time with an offset keep its own date?** It's converted to UTC, so 18:30 at -08:00 is
   dated the next day, and may be out of order among times that have no offset.
-- **Should a job's verb or its object decide its kind?** A fixed order of cues does, so "planted
-  bulbs" is fixing, "cooked hot dogs" is pets, and "nothing" is a chore. A `kind` column overrides
-  the guess.
-- **Does "a longer lapse always grows more foliage" hold between posters?** We take it to hold
-  within one poster, across all of its insects. Each poster has its own scale, so that a weekend
-  and a year can both have a shrub.
 
 ## Rules that must always hold
 1. Every chore that I did is one segment of my body, oldest at the tail, in its kind's color. I get
    nobody else's.
 2. All segments on the poster are the same length.
 3. If I did more than you, I stand taller than you, however we pose.
-4. A longer lapse grows more foliage than a shorter one, whoever it belongs to.
+4. A longer lapse grows more foliage than a shorter one, whoever it belongs to. Foliage compares
+   within one poster, since each has its own scale.
 5. Everyone's face and name can be seen.
 6. The prize goes to whoever did the most, and "(we think)" to whoever did the least.
 7. A line of the log that can't be read is reported, and never skipped. `--out` never overwrites
    the file that's named as the log, or any other whose first line names a log's columns.
 
 ## Other rules
+- Segments go in time order. Chores at the same second keep the log's order.
+- The idlest is whoever did the fewest chores, and everyone who ties with them. That needn't be the
+  one with the longest lapse. If all did the same number, and it isn't zero, all win.
+- A lapse that's tiny beside the longest, at about a fiftieth or less, may be too small to see.
+- Kinds are a guess, from a fixed order of cues, and the `kind` column is the way out.
 - The poster covers whole days, from the log's first date to its last. The time before someone's
   first chore sprouts at their tail, and the time since their last at their neck.
 - A date on a line with no job counts toward those days, so it can stretch the poster up to today.
