@@ -2,6 +2,7 @@
 import server/scenarios { CommandResult, read_file, run_command, write_file }
 
 const chores = "when,who,what\n2027-01-04,Mum,bins\n,Dad,\n"
+const not_a_picture = "--out isn't an earlier picture, and would be lost"
 
 fn with_tool(scene: fn()) {
   scenarios.run(main, autostart: false, files: [("log.csv", chores)], scene)
@@ -50,6 +51,14 @@ test "no chore log is overwritten, wherever the poster's own log comes from" wit
     expect run_command("{source} -o other.csv", input: chores)
       == refusal("--out is a chore log, which would be lost")
     expect read_file("other.csv") == other
+  })
+}
+
+test "a log with a title above its header isn't overwritten" with scenarios {
+  with_tool(() => {
+    write_file("log.csv", "Our chores\n{chores}")
+    expect run_command("- -o log.csv", input: chores) == refusal(not_a_picture)
+    expect read_file("log.csv") == "Our chores\n{chores}"
   })
 }
 
