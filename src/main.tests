@@ -40,6 +40,7 @@ test "no chore log is overwritten, wherever the poster's own log comes from" wit
   other = each(
     chores,
     "\u{feff}\"Who\";Notes;What;When\r\n",
+    "<svg>,when,who,what\n",
     "\nwhen, who, what\nsoon, Dad\n",
     "when, who, what\rsoon, Dad\r",
     chores + "2027-01-05,Zoë,bins\n".repeat(5000),
@@ -59,6 +60,31 @@ test "a log with a title above its header isn't overwritten" with scenarios {
     write_file("log.csv", "Our chores\n{chores}")
     expect run_command("- -o log.csv", input: chores) == refusal(not_a_picture)
     expect read_file("log.csv") == "Our chores\n{chores}"
+  })
+}
+
+// Returns the outcome of saving over a file, and what the file then holds.
+fn save_over(earlier: [u8]) -> (CommandResult, List<u8>?) {
+  write_file("earlier", earlier)
+  outcome = run_command("- -o earlier", input: chores)
+  (outcome, scenarios.read_file_bytes("earlier"))
+}
+
+type PartOfTag = Int where 0 <= it <= 3
+
+test "a file that isn't a picture keeps every byte" (part: PartOfTag, rest: List<u8>)
+    with scenarios {
+  earlier = concat(["<svg"[..part], rest])
+  if earlier.is_empty() or earlier.starts_with("<svg") { return }
+  with_tool(() => {
+    expect save_over(earlier) == (refusal(not_a_picture), some(earlier))
+  })
+}
+
+test "so does one that's nearly a picture, or in UTF-16" with scenarios {
+  earlier = concat([each("<sv", "\n", " <svg>", "<SVG>", "<?xml?><svg>", "w\0h\0e\0n\0")])
+  with_tool(() => {
+    expect save_over(earlier) == (refusal(not_a_picture), some(earlier))
   })
 }
 
