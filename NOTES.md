@@ -16,8 +16,8 @@
    within one poster, since each has its own scale.
 5. Everyone's face and name can be seen.
 6. The prize goes to whoever did the most, and "(we think)" to whoever did the least.
-7. A line of the log that can't be read is reported, and never skipped. `--out` never overwrites
-   the file that's named as the log, or any other whose first line names a log's columns.
+7. Every row that I wrote in the log is on the poster, or I'm told which line stopped it.
+8. Saving a poster never destroys anything but an earlier picture.
 
 ## Other rules
 - Segments go in time order. Chores at the same second keep the log's order.

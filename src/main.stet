@@ -4,6 +4,8 @@ import ./log
 import ./poster
 
 const max_header_bytes = 65_536
+const picture_start = "<svg"
+const standard_streams = ["/dev/stdout", "/dev/fd/1", "/dev/stderr", "/dev/fd/2"]
 
 // All that's ever written is one poster, and only once the whole log has been accepted.
 claim never uses files except [files.read, io.save_or_print]
@@ -24,7 +26,7 @@ Options is cli.Cli {
   log as "LOG", out as "-o --out FILE", title as "--title TEXT", seed as "--seed N"
 }
 
-type Failure = not_utf8 | out_is_the_log | out_is_a_log
+type Failure = not_utf8 | out_is_the_log | out_is_a_log | out_is_not_a_picture
 
 Failure is Shown {
   fn text(self) -> LogLine {
@@ -32,6 +34,7 @@ Failure is Shown {
       :not_utf8 => "the log isn't UTF-8 text"
       :out_is_the_log => "--out is the log itself"
       :out_is_a_log => "--out is a chore log, which would be lost"
+      :out_is_not_a_picture => "--out isn't an earlier picture, and would be lost"
     }
   }
 }
@@ -45,6 +48,16 @@ fn holds_a_log(path: Path) -> Bool {
   log.has_header(start.utf8_lossy())
 }
 
+// Only an earlier picture may be replaced. A standard stream is just added to, even if the shell
+// has sent it to a file.
+fn would_be_lost(path: Path) -> Bool {
+  if standard_streams.has(path.display()) { return false }
+  stat = io.stat(path) else return false
+  if stat.kind is not :file or stat.size == 0 { return false }
+  start = io.open(path).read_exact(0, picture_start.size) else return true
+  start != picture_start.bytes
+}
+
 fn run(options: Options) {
   // A file is only saved once it's known not to be the named log.
   claim before io.save_or_print(target, _) {
@@ -53,9 +66,11 @@ fn run(options: Options) {
     }
   }
 
-  // Nor is it any other chore log.
+  // Nor is it any other chore log, or anything else but an earlier picture.
   claim before io.save_or_print(target, _) {
-    if target is some(saved) { holds_a_log(saved) returned false }
+    if target is some(saved) {
+      holds_a_log(saved) returned false and would_be_lost(saved) returned false
+    }
   }
 
   (source, out) = (options.log.path(), options.out?.path())
@@ -67,6 +82,9 @@ fn run(options: Options) {
   contents = io.reader_or_stdin(source).read_all()
   text = contents.utf8() else fail Failure.not_utf8
   svg = poster.paint(log.parse(text), options.title, options.seed)
+
+  // This comes last, since a file may be written while we wait for the log.
+  if out is some(path) and would_be_lost(path) { fail Failure.out_is_not_a_picture }
   io.save_or_print(out, add => add(svg))
 }
 

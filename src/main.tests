@@ -88,8 +88,13 @@ test "so does one that's nearly a picture, or in UTF-16" with scenarios {
   })
 }
 
-test "any other file is replaced" with scenarios {
-  earlier = each("", "last week", "when,who\n", "<svg>\n<title>when,who,what</title>\n")
+test "an empty file or an earlier picture is replaced" with scenarios {
+  earlier = each(
+    "",
+    "<svg",
+    "<svg viewBox=\"0 0 10 10\">\n</svg>\n",
+    "<svg>\n<title>when,who,what</title>\n",
+  )
   with_tool(() => {
     write_file("poster.svg", earlier)
     expect run_command("- -o poster.svg", input: chores) == CommandResult {}
@@ -99,10 +104,10 @@ test "any other file is replaced" with scenarios {
 
 test "a bad log is explained, and last week's poster is kept" with scenarios {
   with_tool(() => {
-    write_file("poster.svg", "last week")
+    write_file("poster.svg", "<svg>last week</svg>")
     expect run_command("- -o poster.svg", input: chores + "soon,Dad,bins\n")
       == refusal("line 4: expected a time like 2027-01-04 or 2027-01-04 18:30, not soon")
-    expect read_file("poster.svg") == "last week"
+    expect read_file("poster.svg") == "<svg>last week</svg>"
 
     expect run_command("-", input: "when,name,what\n")
       == refusal("the first line must name the columns when,who,what, but has no who")
