@@ -96,6 +96,12 @@ test "nor can they hide a line that has no good date, or join the first line to 
   ) fails Problem.lines_run_together(1)
 }
 
+test "nor can a quote that's left open and an inch mark" {
+  expect with_header(
+    "2027-01-04,Mum,\"big shop\n04/01/2027,Theo,made pizza 12\"\n2027-01-05,Mum,bins\n"
+  ) fails Problem.lines_run_together(2)
+}
+
 test "a cell may still have several lines, with commas or a date in them" {
   job = each(
     "wash, dry\nfold, put away",
