@@ -174,11 +174,16 @@ fn Line.cells(self) -> List<Text> {
   ["1970-01-0{@day}{@time.written}", @who.written, @job.written, @kind.written, "a note"]
 }
 
-fn written(rows: [List<Text>], style: Style) -> Text {
-  header: List<Text> = ["when", "Who", " WHAT", "kind", "notes {style.notes_heading.written}"]
+fn Style.header(self) -> List<Text> {
+  ["when", "Who", " WHAT", "kind", "notes {@notes_heading.written}"]
+}
+
+fn written(rows: [List<Text>], style: Style) -> Text { as_csv([style.header()] + rows, style) }
+
+fn as_csv(rows: [List<Text>], style: Style) -> Text {
   gap = style.separator.written + if style.is_spaced { " " } else { "" }
   var text = ""
-  for cells in [header] + rows {
+  for cells in rows {
     first = Int(style.rotation) % cells.size
     quoted = (cells[first..] + cells[..first]).map(cell => {
       needs_quotes = style.quotes_all or cell.contains(style.separator.written)
@@ -240,6 +245,42 @@ test "a log with dittos is refused, wherever they are" (
   }
 
   expect complaint(written(rows, Style { ..style, quotes_all: false })).starts_with("line ")
+}
+
+table LineBreak | written: Str {
+  lf            | "\n"
+  cr_lf         | "\r\n"
+  cr            | "\r"
+}
+
+// The row that a cell is put in.
+type Host = header | chore | blank_row | short_row | long_row
+
+test "a cell with a line break and the separator is refused, wherever it is" (
+  lines: Lines,
+  style: Style,
+  host: Host,
+  place: (u8, u8),
+  parts: [Cell; 3],
+  line_break: LineBreak,
+  breaks_first: Bool,
+) {
+  var marks = [style.separator.written, line_break.written]
+  if breaks_first { marks.reverse() }
+  cell = "{parts[0].written}{marks[0]}{parts[1].written}{marks[1]}{parts[2].written}"
+
+  var rows = [style.header()] + lines.map(line => line.cells())
+  index = if host is :header { 0 } else { 1 + Int(place.0) % lines.size }
+  edit cells = rows[index]
+  match host {
+    :header | :chore => {}
+    :blank_row => cells = cells.map(_ => "")
+    :short_row => cells.truncate(3)
+    :long_row => cells.push("")
+  }
+
+  cells[Int(place.1) % cells.size] = cell
+  expect complaint(as_csv(rows, style)).starts_with("line {index + 1}: a quote mark joins ")
 }
 
 fn complaint(text: Str) -> Text {
