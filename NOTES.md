@@ -36,9 +36,6 @@
 - Columns may come in any order, and extra ones are ignored. Semicolons, tabs or bars may separate
   them, and the first line says which. A log with no date in it is refused, and so is one with two
   columns of the same name.
-- A quoted cell may have several lines. But two stray quote marks, such as dittos, would hide a line
-  that way. So it's refused if it both starts and ends with a separator or a line break, or if it
-  has a whole row's separators and a date between them.
 - Foliage goes by the square of the lapse. The scale gives the idlest a whole shrub, unless that
   would give somebody more than two.
 - A shrub's foliage leans toward its eyes, and its small clumps spread out around them. A big clump

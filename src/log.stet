@@ -104,49 +104,50 @@ fn without_invisibles(text: Str) -> Text {
   unicode.split_where(text, unicode.is_default_ignorable).join("")
 }
 
-// A ditto is a quote mark that's alone in its cell, so a separator or a line's end is next to it.
-fn is_between_dittos(cell: Str, separator: csv.Separator) -> Bool {
-  inside = cell.trim_chars(" ")
-  [inside.bytes.first(), inside.bytes.last()].all(
-    end => end is some(byte) and (byte == separator or line_ends.has(byte))
-  )
-}
-
-fn has_a_dated_row(cell: Str, separator: csv.Separator, columns: Size) -> Bool {
-  pieces = cell.split(separator).list()
-  pieces.size >= columns
-    and pieces.any(
-      piece => piece.split_in(line_ends).any(part => parse_time(tidy(part)) is not none)
-    )
-}
-
-// To CSV, two stray quote marks make one cell of all that's between them. A cell that was meant to
-// have several lines is unlikely to look like that.
+// To CSV, two stray quote marks make one cell of all that's between them. If that takes in another
+// row, the cell has both a line break and a separator.
 fn has_swallowed_a_line(row: [Text], separator: csv.Separator) -> Bool {
-  row.any(
-    cell => cell.find_in(line_ends) is not none
-      and (is_between_dittos(cell, separator) or has_a_dated_row(cell, separator, row.size))
-  )
+  row.any(cell => cell.has(separator) and cell.find_in(line_ends) is not none)
+}
+
+fn check_next_row(edit scout: csv.Reader, separator: csv.Separator) {
+  if scout.next() and has_swallowed_a_line(scout.row, separator) {
+    fail Problem.lines_run_together(scout.line)
+  }
+}
+
+// Returns no cells if the row can't be read with this separator.
+fn first_row(text: Str, separator: csv.Separator) -> List<Text> {
+  repaired = csv.repair(text, separator, leniency)
+  var rows = csv.reader(repaired, separator)
+  has_row = rows.next() catch csv.ParseError(_) { false }
+  if has_row { rows.row } else { [] }
 }
 
 // Returns the separator that splits the first line into a log's columns.
 fn separator_of(text: Str) -> csv.Separator? {
   separators.first_where(separator => {
-    repaired = csv.repair(text, separator, leniency)
-    var rows = csv.reader(repaired, separator)
-    has_header = rows.next() catch csv.ParseError(_) { false }
-    has_header and required_columns.all(column => rows.row.map(comparable).has(column))
+    headings = first_row(text, separator).map(comparable)
+    required_columns.all(column => headings.has(column))
   })
+}
+
+// A log that has no such separator will be refused, and a guess helps to say why.
+fn guess_separator(text: Str) -> csv.Separator {
+  separators.first_where(separator => has_swallowed_a_line(first_row(text, separator), separator))
+    else csv.guess_separator(text)
 }
 
 pub fn has_header(text: Str) -> Bool { separator_of(text) is not none }
 
 fn read_rows(text: Str) -> Log {
-  // If none does, the log will be refused, and a guess helps to say why.
-  separator = separator_of(text) else csv.guess_separator(text)
+  separator = separator_of(text) else guess_separator(text)
   repaired = csv.repair(text, separator, leniency)
+
+  // The scout stays a row ahead, since `rows` doesn't show the cells of a row of the wrong length.
+  var scout = csv.reader(repaired, separator)
+  check_next_row(edit scout, separator)
   var rows = csv.named_reader(repaired, separator)
-  if has_swallowed_a_line(rows.names, separator) { fail Problem.lines_run_together(rows.line) }
   rows.rename_columns(comparable)
   for column in required_columns {
     if not rows.names.has(column) { fail Problem.missing_column(column) }
@@ -154,14 +155,15 @@ fn read_rows(text: Str) -> Log {
 
   var people = Map<Text, Person>()
   var period: Period? = none
-  while rows.next() {
+  loop {
     invariant if period is some(days) { people.size > 0 and is_whole_days(days) }
     invariant every _, person in people {
       if period is some(days) { covers(days, person) } else { person.deeds.is_empty() }
     }
 
+    check_next_row(edit scout, separator)
+    if not rows.next() { break }
     if rows.row.all(cell => cell.is_blank()) { continue }
-    if has_swallowed_a_line(rows.row, separator) { fail Problem.lines_run_together(rows.line) }
 
     name = tidy(rows.get("who"))
     if name.is_empty() { fail Problem.no_name(rows.line) }

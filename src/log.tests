@@ -87,7 +87,7 @@ test "ditto marks can't make two lines into one chore" {
 }
 
 test "nor can they hide a line that has no good date, or join the first line to the second" {
-  hidden = each(",Dad,,\"", "2027-01-05 9:30,Bo,bins,\"", "\"")
+  hidden = each(",Dad,,\"", "2027-01-05 9:30,Bo,bins,\"")
   expect parse(
     "when,who,what,notes\n2027-01-04,Al,bins,\"\n{hidden}\n"
   ) fails Problem.lines_run_together(2)
@@ -102,15 +102,22 @@ test "nor can a quote that's left open and an inch mark" {
   ) fails Problem.lines_run_together(2)
 }
 
-test "a cell may still have several lines, with commas or a date in them" {
+test "a cell may have several lines or the separator, but not both" {
   job = each(
     "wash, dry\nfold, put away",
     "due on\n2027-01-03, late",
-    "bins, 2027-01-03, late",
-    "shopping\nmilk, eggs, bread",
+    "shopping:\nmilk, eggs, bread",
   )
-  expect jobs(with_header("2027-01-04,Al,\"{job}\"")) == ["Al: {job.replace("\n", " ")}"]
+  expect with_header("2027-01-04,Mum,\"{job}\"") fails Problem.lines_run_together(2)
+
+  log = parse("when;who;what\n2027-01-04;Mum;\"{job}\"\n2027-01-05;Mum;\"bins; recycling\"\n")
+  expect jobs(log) == ["Mum: {job.replace("\n", " ")}+bins; recycling"]
 }
+
+expect jobs(with_header("2027-01-04,Al,\"bins, 2027-01-03, late\""))
+  == ["Al: bins, 2027-01-03, late"]
+
+expect jobs(parse("when,who,what,notes\n2027-01-04,Al,bins,\"\n\"\n")) == ["Al: bins"]
 
 test "damaged input is read or refused, and never panics" (position: u8, damage: Text) {
   text = "when,who,what\n2027-01-04 18:30,\"Al\",a\n,Dad,\n"
