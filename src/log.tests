@@ -11,6 +11,12 @@ expect parse_time("1970-01-01T03:00:00+02:00") == 3600
 expect parse_time("1969-12-31 23:59:59") == -1
 expect parse_time(each("", "Tuesday", "2027-02-30", "2027-01-04 25:00", "4/1/2027")) is none
 
+test "an offset doesn't move dinner to the next day" {
+  log = with_header("2027-01-04T18:30:00-08:00,Mum,cooked\n2027-01-04 20:00,Mum,washing up\n")
+  expect "{log.period.first_day()} {log.period.last_day()}" == "2027-01-04 2027-01-04"
+  expect log.people[0].deeds[1].at - log.people[0].deeds[0].at == 90 * 60
+}
+
 test "one person may be spelled in several ways, and keeps the first" {
   log = with_header("2027-01-04,Zoë,a\n2027-01-04,Al,b\n2027-01-03, ZOE\u{308} ,c\n")
   expect jobs(log) == ["Zoë: a+c", "Al: b"]
