@@ -17,6 +17,34 @@ test "an offset doesn't move dinner to the next day" {
   expect log.people[0].deeds[1].at - log.people[0].deeds[0].at == 90 * 60
 }
 
+const offsets = ["", "Z", "z", "+00:00", "-08:00", "+05:30", "+23:59", "-23:59", "+02", "-0330"]
+
+test "any date and clock are taken as written" (day: time.DayNumber, clock: time.TimeOfDay) {
+  minute = "{time.Date.from_day_number(day)} {clock.hour.zero_pad(2)}:{clock.minute.zero_pad(2)}"
+  at = day * 86_400 + clock.hour * 3600 + clock.minute * 60
+  for offset in offsets {
+    expect parse_time("{minute}:{clock.second.zero_pad(2)}{offset}") == at + clock.second
+    expect parse_time("{minute}:{clock.second.zero_pad(2)}.{clock.ms}{offset}") == at + clock.second
+    expect parse_time("{minute}{offset}") == at
+  }
+}
+
+test "so are the ends of the calendar, a small t and a leap second" {
+  (stamp, plain) = each(
+    ("9999-12-31T23:59:59-08:00", "9999-12-31 23:59:59"),
+    ("0000-01-01T00:00:00+08:00", "0000-01-01 00:00"),
+    ("2027-01-04t18:30:00-08:00", "2027-01-04 18:30"),
+    ("2016-12-31T23:59:60Z", "2016-12-31 23:59:59"),
+  )
+
+  expect parse_time(stamp) is not none and parse_time(stamp) == parse_time(plain)
+}
+
+test "a malformed offset is refused" {
+  offset = each("+", "-8", "-8:00", "+24:00", "+02:60", "+02:", "+02:00:00", "ZZ", "Z+02", "PST")
+  expect with_header("2027-01-04T18:30{each("", ":00")}{offset},Al,a") fails Problem.bad_time(2, _)
+}
+
 test "one person may be spelled in several ways, and keeps the first" {
   log = with_header("2027-01-04,Zoë,a\n2027-01-04,Al,b\n2027-01-03, ZOE\u{308} ,c\n")
   expect jobs(log) == ["Zoë: a+c", "Al: b"]
