@@ -4,8 +4,6 @@
 - **Which gives way, the idlest's shrub or "a longer lapse always grows more"?** The shrub does. If
   Dad does one chore a week for a year, and Gran does 60 in one month, then Gran is the big bush
   and Dad has a few sprigs, though he gets the arrow. Calling the leafiest the idlest would mend it.
-- **Should a time with an offset keep its own date?** It's converted to UTC, so 18:30 at -08:00 is
-  dated the next day, and may be out of order among times that have no offset.
 
 ## Rules that must always hold
 1. Every chore that I did is one segment of my body, oldest at the tail, in its kind's color. I get
@@ -28,8 +26,8 @@
 - The poster covers whole days, from the log's first date to its last. The time before someone's
   first chore sprouts at their tail, and the time since their last at their neck.
 - A date on a line with no job counts toward those days, so it can stretch the poster up to today.
-- A date with no time is noon. Times are read to the second. One with an offset, as in
-  `2027-01-04T18:30:00+02:00`, is converted to UTC, and others are taken as they're written.
+- A date with no time is noon. Times are read to the second. A leap second, in a full timestamp with
+  an offset, counts as the second before it.
 - Names that differ only in case, extra spaces, invisible characters or a curly apostrophe are one
   person, shown as first spelled. The same goes for kinds and for the columns' headings. Turkish ı
   and İ don't match I and i. Two identical lines are two chores.

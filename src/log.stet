@@ -9,6 +9,7 @@ const required_columns = ["when", "who", "what"]
 const separators: List<csv.Separator> = [',', ';', '\t', '|']
 const leniency = csv.Leniency { quotes: :allow_bare, trim_around_quotes: true, allow_lone_cr: true }
 const line_ends = ascii_set("\r\n")
+const offset_starts = ascii_set("+-Zz")
 
 // Seconds since 1970, from the start of the year 0 to the end of 9999.
 pub type Second = Int where -62_167_219_200 <= it <= 253_402_300_800
@@ -69,14 +70,23 @@ fn including(period: Period?, at: Second) -> Period {
   Period { start: min(start, earlier.start), end: max(end, earlier.end) }
 }
 
-// A date by itself counts as noon.
+// Returns none if the offset is malformed.
+fn without_offset(clock: Str) -> Str? {
+  start = clock.find_in(offset_starts) else return clock
+  _ = try time.parse("2000-01-01T00:00:00{clock[start..]}")
+  clock[..start]
+}
+
+// The date and the clock are taken as they're written. A date by itself counts as noon.
 fn parse_time(text: Str) -> Second? {
-  stamp = without_invisibles(text).replace(" ", "T")
-  if time.parse(stamp) is some(moment) { return moment.ms().floor_div(1000) }
+  var stamp = without_invisibles(text).replace(" ", "T")
+
+  // RFC 3339 also allows a small t, and a leap second, which has to stay in its own day.
+  if time.parse(stamp) is not none { stamp = stamp.upper_ascii().replace(":60", ":59") }
 
   (date, clock) = stamp.cut('T')
   day = try time.Date.parse(date)
-  time_of_day = try time.TimeOfDay.parse(clock else "12:00")
+  time_of_day = try time.TimeOfDay.parse(try without_offset(clock else "12:00"))
   day.day_number() * seconds_per_day + time_of_day.ms_since_midnight() / 1000
 }
 

@@ -7,7 +7,7 @@ fn jobs(log: Log) -> List<Text> {
 expect parse_time("1970-01-02") == 36 * 3600
 expect parse_time("1970-01-01 01:30") == 5400
 expect parse_time("1970-01-01T01:30:07") == 5407
-expect parse_time("1970-01-01T03:00:00+02:00") == 3600
+expect parse_time("1970-01-01T03:00:00+02:00") == 3 * 3600
 expect parse_time("1969-12-31 23:59:59") == -1
 expect parse_time(each("", "Tuesday", "2027-02-30", "2027-01-04 25:00", "4/1/2027")) is none
 
@@ -171,13 +171,13 @@ table Spelling | written: Str  | shown: Str    | person: Int {
 }
 
 // `second` counts from the midnight that starts the date.
-table Time   | written: Str      | second: Int {
-  unstated   | ""                | 43_200
-  midnight   | " 00:00"          | 0
-  evening    | "T18:30"          | 66_600
-  last       | " 23:59:59"       | 86_399
-  day_before | "T01:00:00+02:00" | -3600
-  day_after  | " 23:00:00-01:00" | 86_400
+table Time | written: Str      | second: Int {
+  unstated | ""                | 43_200
+  midnight | " 00:00"          | 0
+  evening  | "T18:30"          | 66_600
+  last     | " 23:59:59"       | 86_399
+  east     | "T01:00:00+02:00" | 3600
+  west     | " 23:00:00-01:00" | 82_800
 }
 
 table Cell | written: Str {
