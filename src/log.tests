@@ -78,6 +78,11 @@ test "a line with no job adds a person, and its date counts toward the period" {
   expect log.period.end - log.period.start == 6 * seconds_per_day
 }
 
+test "a line of spaces is skipped" {
+  log = with_header("2027-01-04,Mum,cooked\n   \n2027-01-05,Theo,washing up\n")
+  expect jobs(log) == ["Mum: cooked", "Theo: washing up"]
+}
+
 test "a spreadsheet's export is read" {
   log = parse("\u{feff}Who;Notes;What;Kind;When\r\n\"Mary\nJo\";x;6\" nails; DIY;1970-01-01\r\n")
   deed = Deed { at: 43_200, job: "6\" nails", kind: "DIY" }
