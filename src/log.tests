@@ -329,6 +329,38 @@ test "a cell with a line break and the separator is refused, wherever it is" (
   expect complaint(as_csv(rows, style)).starts_with("line {index + 1}: a quote mark joins ")
 }
 
+test "a line of spaces and tabs is the same as an empty one, wherever it is" (
+  lines: Lines,
+  style: Style,
+  tabs: List<Bool>,
+  place: u8,
+  line_break: LineBreak,
+) {
+  good = written(lines.map(line => line.cells()), style)
+  blank = tabs.map(is_tab => if is_tab { "\t" } else { " " }).join("")
+  for text in [good, good + "too short\n", good.replace("Who", "name")] {
+    rows = text.lines()
+    at = Int(place) % (rows.size + 1)
+    for start in ["", "\u{feff}"] {
+      [spaced, empty] = [blank[..], ""].map(line => {
+        start + (rows[..at] + [line] + rows[at..]).join(line_break.written)
+      }) else panic("there are two logs")
+
+      expect complaint(spaced) == complaint(empty)
+      if text == good { expect parse(spaced) == parse(good) and has_header(spaced) }
+    }
+  }
+}
+
+test "it still counts as a line, and a line with anything else on it isn't skipped" {
+  expect with_header(" \t\n\n \nsoon,Al,a") fails Problem.bad_time(5, "soon")
+  expect with_header("2027-01-04,Al,a\n{each("\"\"", " \" \"", " , ")}") fails Problem.bad_csv(_)
+}
+
+test "inside a quoted cell it's part of the cell" {
+  expect parse("when\twho\twhat\n2027-01-04\tAl\t\"a\n\t\nb\"") fails Problem.lines_run_together(2)
+}
+
 fn complaint(text: Str) -> Text {
   _ = parse(text) catch problem { return "{problem}" }
   "none"
