@@ -34,6 +34,8 @@
 - Columns may come in any order, and extra ones are ignored. Semicolons, tabs or bars may separate
   them, and the first line says which. A log with no date in it is refused, and so is one with two
   columns of the same name.
+- A line that's empty, or has only spaces and tabs, is skipped, even above the header. It still
+  counts in line numbers.
 - Foliage goes by the square of the lapse. The scale gives the idlest a whole shrub, unless that
   would give somebody more than two.
 - A shrub's foliage leans toward its eyes, and its small clumps spread out around them. A big clump

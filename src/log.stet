@@ -8,7 +8,9 @@ pub const seconds_per_day = 86_400
 const required_columns = ["when", "who", "what"]
 const separators: List<csv.Separator> = [',', ';', '\t', '|']
 const leniency = csv.Leniency { quotes: :allow_bare, trim_around_quotes: true, allow_lone_cr: true }
+const byte_order_mark = "\u{feff}"
 const line_ends = ascii_set("\r\n")
+const blanks = ascii_set(" \t")
 const offset_starts = ascii_set("+-Zz")
 
 // Seconds since 1970, from the start of the year 0 to the end of 9999.
@@ -126,9 +128,28 @@ fn check_next_row(edit scout: csv.Reader, separator: csv.Separator) {
   }
 }
 
+// The reader only skips a line that's really empty. Line numbers and quoted cells stay as they are.
+fn with_blank_lines_emptied(text: Str) -> Text {
+  var kept = "", rest = text.trim_prefix(byte_order_mark), is_in_quotes = false
+  while not rest.is_empty() {
+    line = rest[..rest.find_in(line_ends).map(end => end + 1) else rest.size]
+    bare = line.trim_chars(blanks)
+    kept.add(if not is_in_quotes and bare is "" | "\r" | "\n" { bare } else { line })
+    if line.count("\"") % 2 == 1 { is_in_quotes = not is_in_quotes }
+    rest = rest[line.size..]
+  }
+
+  kept
+}
+
+// Quote marks only come in pairs once the bare ones have been repaired, so that's done first.
+fn repair(text: Str, separator: csv.Separator) -> Text {
+  with_blank_lines_emptied(csv.repair(text, separator, leniency))
+}
+
 // Returns no cells if the row can't be read with this separator.
 fn first_row(text: Str, separator: csv.Separator) -> List<Text> {
-  repaired = csv.repair(text, separator, leniency)
+  repaired = repair(text, separator)
   var rows = csv.reader(repaired, separator)
   has_row = rows.next() catch csv.ParseError(_) { false }
   if has_row { rows.row } else { [] }
@@ -144,15 +165,16 @@ fn separator_of(text: Str) -> csv.Separator? {
 
 // A log that has no such separator will be refused, and a guess helps to say why.
 fn guess_separator(text: Str) -> csv.Separator {
+  lines = text.trim_prefix(byte_order_mark).split_in(line_ends).filter(line => not line.is_blank())
   separators.first_where(separator => has_swallowed_a_line(first_row(text, separator), separator))
-    else csv.guess_separator(text)
+    else csv.guess_separator(lines.join("\n"))
 }
 
 pub fn has_header(text: Str) -> Bool { separator_of(text) is not none }
 
 fn read_rows(text: Str) -> Log {
   separator = separator_of(text) else guess_separator(text)
-  repaired = csv.repair(text, separator, leniency)
+  repaired = repair(text, separator)
 
   // The scout stays a row ahead, since `rows` doesn't show the cells of a row of the wrong length.
   var scout = csv.reader(repaired, separator)

@@ -357,6 +357,12 @@ test "it still counts as a line, and a line with anything else on it isn't skipp
   expect with_header("2027-01-04,Al,a\n{each("\"\"", " \" \"", " , ")}") fails Problem.bad_csv(_)
 }
 
+test "nor does it hide which column is missing" {
+  expect parse(
+    "when|name|what|6\" nails\n \n1970-01-01|Al, Jr|a|\n1970-01-01|Al, Jr|b|\n"
+  ) fails Problem.missing_column("who")
+}
+
 test "inside a quoted cell it's part of the cell" {
   expect parse("when\twho\twhat\n2027-01-04\tAl\t\"a\n\t\nb\"") fails Problem.lines_run_together(2)
 }
