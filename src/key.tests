@@ -8,6 +8,12 @@ test "every entry is in one row, in order, and no row is too wide" (jobs: List<T
   expect filled.all(row => row.sum(entry => entry.width()) <= 980)
 }
 
+test "two school projects have different labels" {
+  jobs = ["volcanoes", "romans"].map(topic => "helped with the school project on {topic}")
+  labels = entries(Palette.new(jobs.map(job => Deed { at: 0, job }))).map(entry => entry.label)
+  expect labels[..2] == jobs
+}
+
 test "a long job is cut short" {
   palette = Palette.new([Deed { at: 0, job: "looked everywhere for the television remote" }])
   expect entries(palette).map(entry => entry.label)
