@@ -1,5 +1,8 @@
 import unicode
+import ./handwriting { read_lines }
 import ./log { Deed }
+import ./picture { extent, groups, page_of }
+import ./poster
 
 test "every entry is in one row, in order, and no row is too wide" (jobs: List<Text>) {
   all = entries(Palette.new(jobs.map(job => Deed { at: 0, job })))
@@ -35,4 +38,53 @@ test "the key changes no small letter, in any alphabet" {
       expect entries(Palette.new([given]))[0].label == deed.job
     }
   }
+}
+
+// The rest of these tests read the key from the strokes in the finished SVG. A line may end at a
+// space or inside a word, so the lines have to spell out the kind with or without one between them.
+fn check_key(kinds: [Text]) {
+  text = "when,who,what,kind\n" + kinds.map(kind => "2027-01-04,Al,,{kind}\n").join("")
+  svg = poster.paint(log.parse(text), "Us", 1)
+  expected: List<Text> = Set.of(kinds).keys() + ["doing nothing"]
+  expect groups(svg, "key").size == expected.size
+
+  var taken = groups(svg, "name").map(name => extent(name.marks()))
+  for index, entry in groups(svg, "key") {
+    marks = entry.marks()
+    start = marks.find_where(mark => mark.tag == "line").map(band => band + 2) else 0
+    var unread = expected[index][..], bottom = 0.0
+    for line in read_lines(marks[start..], 20) {
+      expect unread.starts_with(line.text) and line.box.top > bottom
+      (unread, bottom) = (unread[line.text.size..].trim_start(), line.box.bottom)
+    }
+
+    expect unread == ""
+    box = extent(marks)
+    expect page_of(svg).contains(box) and not taken.any(other => other.overlaps(box))
+    taken.push(box)
+  }
+}
+
+table Piece | written: Str {
+  word      | "volcanoes "
+  phrase    | "helped with the "
+  accented  | "zoë "
+  wide      | "wwwwwwwwww"
+  kanji     | "掃除"
+  cyrillic  | "уборка "
+}
+
+type Pieces = List<Piece> where 1 <= it.size <= 6
+type Spare = Int where 0 <= it < 80
+type Kinds = List<(Pieces, Spare)> where 1 <= it.size <= 3
+
+test "a kind of up to 80 characters is on the poster in full, with room to itself" (kinds: Kinds) {
+  check_key(kinds.map(((pieces, spare)) => {
+    endless = pieces.map(piece => piece.written).join("").repeat(40)
+    "{unicode.first_graphemes(endless, 80 - spare).trim()}"
+  }))
+}
+
+test "so are the widest kinds, and those that differ only at the end" {
+  check_key(["w", "掃", "é"].flat_map(letter => [letter.repeat(80), letter.repeat(79) + "a"]))
 }
