@@ -47,7 +47,7 @@
   thin to see blend into a sample of their colors. The poster widens for more people and longer
   names, but not for tallies, which touch from about 200,000 chores each.
 - There are 14 crayons for kinds. Beyond that, the rarest unrecognized kinds are gray "odd jobs".
-  The key cuts a kind short at 28 characters, so two long ones may read the same.
+  A kind that's too wide for the key goes on several lines.
 - Names are hand-lettered in the Latin alphabet, with the common accents. A line with any other
   character uses the viewer's fonts.
 - The same log, title and seed always give the same poster.

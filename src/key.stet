@@ -8,23 +8,61 @@ import ./lettering
 
 const text_size = 20.0
 const row_height = 60.0
+const line_height = 36.0
 const symbol_width = 58.0
 const gap = 40.0
 const margin = 60.0
-const max_label_columns = 28
+const max_label_characters = 80
 
 type Symbol = segment(Crayon) | leaf
-data Entry { symbol: Symbol, label: Text }
+data Entry { symbol: Symbol, label: Text, lines: List<Text> }
 
-fn Entry.width(self) -> F64 { symbol_width + lettering.width_of(@label, text_size) + gap }
+fn text_width(text: Str) -> F64 { lettering.width_of(text, text_size) }
 
-fn entries(palette: Palette) -> List<Entry> {
-  var all = palette.crayons.map((kind, crayon) => Entry {
-    symbol: :segment(crayon),
-    label: unicode.truncate(palette.spelling(kind), max_label_columns, "..."),
+// Joined consonants count as one character however many there are, so it may not fit on a line.
+fn unbreakable_parts(label: Str, room: F64) -> List<Text> {
+  unicode.graphemes(label).list().flat_map(whole => {
+    if text_width(whole) > room { whole.chars.map(part => "{part}") } else { ["{whole}"] }
+  })
+}
+
+// Breaks at a space if there is one, and otherwise inside the word. It measures whole lines, since
+// one letter that needs a font changes the width of all the others.
+fn wrap(label: Str, room: F64) -> List<Text> {
+  var lines = List<Text>(), line = ""
+  for character in unbreakable_parts(label, room) {
+    while character != " " and not line.is_empty() and text_width(line + character) > room {
+      (full, carried) = line.cut_last(' ')
+      lines.push(full)
+      line = carried else ""
+    }
+
+    line.add(character)
+  }
+
+  lines + [line]
+}
+
+fn Entry.new(symbol: Symbol, label: Str, room: F64) -> Entry {
+  Entry { symbol, label, lines: wrap(label, room - symbol_width - gap) }
+}
+
+fn Entry.width(self) -> F64 {
+  symbol_width + (@lines.map(text_width).max() else panic("a label has a line")) + gap
+}
+
+fn shortened(kind: Str) -> Text {
+  start = unicode.first_graphemes(kind, max_label_characters)
+  if start == kind { kind } else { "{start}..." }
+}
+
+// No entry is wider than `room`.
+fn entries(palette: Palette, room: F64) -> List<Entry> {
+  var all = palette.crayons.map((kind, crayon) => {
+    Entry.new(:segment(crayon), shortened(palette.spelling(kind)), room)
   })
 
-  all.push(Entry { symbol: :leaf, label: "doing nothing" })
+  all.push(Entry.new(:leaf, "doing nothing", room))
   all
 }
 
@@ -52,22 +90,26 @@ fn draw_entry(edit sheet: Sheet, entry: Entry, left: Point) {
     :leaf => foliage.draw_sample(edit sheet, left)
   }
 
-  middle = symbol_width + lettering.width_of(entry.label, text_size) / 2
-  lettering.write(edit sheet, entry.label, left + point(middle, 8), text_size, ink)
+  for index, line in entry.lines {
+    at = left + point(symbol_width + text_width(line) / 2, 8 + F64(index) * line_height)
+    lettering.write(edit sheet, line, at, text_size, ink)
+  }
 }
 
 // Returns the y where the key ends.
 pub fn draw(edit sheet: Sheet, palette: Palette, poster_width: F64, top: F64) -> F64 {
   sheet.lines([point(margin, top), point(poster_width - margin, top)], "#e0b98a", 4)
+  room = poster_width - 2 * margin
   var y = top + 48
-  for row in rows(entries(palette), poster_width - 2 * margin) {
+  for row in rows(entries(palette, room), room) {
     var x = (poster_width - row.sum(entry => entry.width()) + gap) / 2
     for entry in row {
       sheet.group("key", entry.label, (edit inner) => draw_entry(edit inner, entry, point(x, y)))
       x += entry.width()
     }
 
-    y += row_height
+    most_lines = row.map(entry => entry.lines.size).max() else panic("a row has an entry")
+    y += row_height + F64(most_lines - 1) * line_height
   }
 
   y

@@ -4,8 +4,12 @@ import ./log { Deed }
 import ./picture { extent, groups, page_of }
 import ./poster
 
+fn labels_of(deeds: [Deed]) -> List<Text> {
+  entries(Palette.new(deeds), 980).map(entry => entry.label)
+}
+
 test "every entry is in one row, in order, and no row is too wide" (jobs: List<Text>) {
-  all = entries(Palette.new(jobs.map(job => Deed { at: 0, job })))
+  all = entries(Palette.new(jobs.map(job => Deed { at: 0, job })), 980)
   filled = rows(all, 980)
   expect filled.flat_map(row => row) == all
   expect filled.all(row => row.sum(entry => entry.width()) <= 980)
@@ -13,20 +17,19 @@ test "every entry is in one row, in order, and no row is too wide" (jobs: List<T
 
 test "two school projects have different labels" {
   jobs = ["volcanoes", "romans"].map(topic => "helped with the school project on {topic}")
-  labels = entries(Palette.new(jobs.map(job => Deed { at: 0, job }))).map(entry => entry.label)
-  expect labels[..2] == jobs
+  expect labels_of(jobs.map(job => Deed { at: 0, job }))[..2] == jobs
 }
 
-test "a long job is cut short" {
-  palette = Palette.new([Deed { at: 0, job: "looked everywhere for the television remote" }])
-  expect entries(palette).map(entry => entry.label)
-    == ["looked everywhere for the...", "doing nothing"]
+test "a job of more than 80 characters is cut short" {
+  letter = each("a", "掃", "e\u{301}")
+  expect labels_of([Deed { at: 0, job: letter.repeat(80) }])[0] == letter.repeat(80)
+  expect labels_of([Deed { at: 0, job: letter.repeat(each(81, 500)) }])
+    == ["{letter.repeat(80)}...", "doing nothing"]
 }
 
 test "a kind is spelled as the log first has it, in small letters" {
   deeds = ["Fußboden", "FUSSBODEN", "Καθαρισμός"].map(job => Deed { at: 0, job })
-  expect entries(Palette.new(deeds)).map(entry => entry.label)
-    == ["fußboden", "καθαρισμός", "doing nothing"]
+  expect labels_of(deeds) == ["fußboden", "καθαρισμός", "doing nothing"]
 }
 
 test "the key changes no small letter, in any alphabet" {
@@ -35,7 +38,7 @@ test "the key changes no small letter, in any alphabet" {
     if not unicode.is_lower(letter) { continue }
     deed = Deed { at: 0, job: "{letter}" }
     for given in [deed, Deed { ..deed, kind: deed.job }] {
-      expect entries(Palette.new([given]))[0].label == deed.job
+      expect labels_of([given])[0] == deed.job
     }
   }
 }
@@ -88,3 +91,5 @@ test "a kind of up to 80 characters is on the poster in full, with room to itsel
 test "so are the widest kinds, and those that differ only at the end" {
   check_key(["w", "掃", "é"].flat_map(letter => [letter.repeat(80), letter.repeat(79) + "a"]))
 }
+
+test "so is one character that's wider than the poster" { check_key(["क्".repeat(100)]) }
