@@ -222,3 +222,20 @@ test "an invisible character changes no insect, wherever it is in the log" (
   expect stripes("{text[..at]}{invisible[Int(choice) % invisible.size]}{text[at..]}")
     == stripes(text)
 }
+
+test "Dad isn't folded into a box when Gran has all of the foliage" {
+  var text = "when,who,what\n"
+  for week in 0..52 {
+    text.add("{log.date_of((20_454 + 7 * week) * 86_400)},Dad,bins\n")
+  }
+
+  for day in 1..=30 {
+    for clock in ["09:00", "18:00"] { text.add("2026-01-{day.zero_pad(2)} {clock},Gran,cooked\n") }
+  }
+
+  svg = paint(log.parse(text), "Us", 1)
+  dad = groups(svg, "segment").filter(segment => segment.title.starts_with("Dad"))
+  expect dad.size == 52 and dad[0].title == "Dad, 2026-01-01: bins"
+  expect end_of(dad[0], 1).y - end_of(dad[51], 2).y > 51 * length_of(dad[0])
+  expect groups(svg, "name").map(name => name.title) == ["Gran", "Dad (we think)"]
+}
