@@ -43,6 +43,8 @@ pub fn Sitter.lapses(self) -> List<Int> {
   List.filled_by(times.size - 1, i => times[i + 1] - times[i])
 }
 
+fn Sitter.idleness(self) -> Int { @lapses().sum(lapse => lapse * lapse) }
+
 pub data Portrait { sitters: List<Sitter>, svg: Text }
 
 fn log_text(sitters: [Sitter]) -> Text {
@@ -109,8 +111,21 @@ const awkward_counts: List<List<Int>> = [
   [30, 29, 28, 27, 26, 25, 24, 3],
 ]
 
-// The test that calls this is run for each awkward household, with each habit.
+// In these, someone's long lapse takes most of the foliage from the idlest.
+const lopsided: List<List<(Int, Habit)>> = [
+  [(60, :early), (52, :steady)],
+  [(9, :early), (3, :steady)],  // This leaves just half a shrub.
+  [(5, :late), (4, :steady)],
+  [(100, :late), (99, :steady)],
+  [(200, :early), (4, :steady)],
+  [(12, :steady), (11, :early), (10, :steady)],
+  [(9, :steady), (8, :steady), (8, :early), (8, :holiday), (8, :steady)],
+]
+
+// The test that calls this is run for each awkward household, with each habit, and for each
+// lopsided one.
 pub fn each_awkward_portrait() -> Portrait {
+  if each(false, true) { return paint(each(lopsided), 2, 0) }
   (counts, habit) = (each(awkward_counts), each(Habit.all))
   paint(counts.map(count => (count, habit)), 2 * Int(habit), u64(Int(habit)))
 }
@@ -121,6 +136,14 @@ pub fn Portrait.did_most(self, sitter: Sitter) -> Bool {
 
 pub fn Portrait.did_least(self, sitter: Sitter) -> Bool {
   not @did_most(sitter) and @sitters.all(other => other.chores() >= sitter.chores())
+}
+
+// Foliage goes by the square of a lapse, and the leafiest has two shrubs' worth if any of the
+// idlest is short of one. So half a shrub is a quarter of the leafiest's.
+pub fn Portrait.is_shrub(self, sitter: Sitter) -> Bool {
+  @did_least(sitter) and @sitters.filter(other => @did_least(other)).all(idler => {
+    @sitters.all(other => 4 * idler.idleness() >= other.idleness())
+  })
 }
 
 // No name begins with another, so a group's title says whose it is.

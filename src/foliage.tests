@@ -156,6 +156,31 @@ test "however much they all did" (most: families.ManyChores, shares: [u8; 2]) {
   check_shrubs(families.BusyFamily { most, others, seed: 0 }.portrait())
 }
 
+fn check_postures(portrait: Portrait) {
+  idlest = portrait.sitters.filter(sitter => portrait.did_least(sitter))
+  has_cover =
+    idlest.all(idler => clumps_of(portrait, idler).sum(clump => area(clump.pieces)) > 85 - 1e-9)
+  for sitter in portrait.sitters {
+    expect portrait.is_shrub(sitter) == (has_cover and portrait.did_least(sitter))
+    expect portrait.marks(sitter, "limbs").is_empty() == portrait.is_shrub(sitter)
+
+    joints = portrait.joints(sitter)
+    if joints.is_empty() { continue }
+    (height, segment) = (joints[0].y - joints[sitter.chores()].y, (joints[1] - joints[0]).length())
+    if portrait.is_shrub(sitter) {
+      expect height < 270
+    } else {
+      expect height > F64(sitter.chores() - 1) * segment
+    }
+  }
+}
+
+test "the idlest crouch if each has half a shrub, and everyone else stands" (family: Family) {
+  check_postures(family.portrait())
+}
+
+test "so they crouch or stand in awkward households" { check_postures(each_awkward_portrait()) }
+
 // The shrub's own segments may be partly hidden, but most of its leaves are behind them.
 fn check_layers(portrait: Portrait) {
   for sitter in portrait.sitters {
