@@ -1,9 +1,8 @@
 # Notes
 
 ## Open questions about the spec
-- **Which gives way, the idlest's shrub or "a longer lapse always grows more"?** The shrub does. If
-  Dad does one chore a week for a year, and Gran does 60 in one month, then Gran is the big bush
-  and Dad has a few sprigs, though he gets the arrow. Calling the leafiest the idlest would mend it.
+- **Is `-o /dev/stdout` a device when the shell has sent it to a file?** We take it to be one, and
+  likewise /dev/stderr, so `>> page.html` adds the poster to that file, unless it starts like a log.
 
 ## Rules that must always hold
 1. Every chore that I did is one segment of my body, oldest at the tail, in its kind's color. I get
@@ -12,7 +11,7 @@
 3. If I did more than you, I stand taller than you, however we pose.
 4. A longer lapse grows more foliage than a shorter one, whoever it belongs to. Foliage compares
    within one poster, since each has its own scale.
-5. Everyone's face and name can be seen.
+5. Everyone's face and name can be seen, whether the idlest stands or crouches.
 6. The prize goes to whoever did the most, and "(we think)" to whoever did the least.
 7. Every row that I wrote in the log is on the poster, or I'm told which line stopped it.
 8. Saving a poster never destroys anything but an earlier picture.
@@ -38,10 +37,12 @@
   counts in line numbers.
 - Foliage goes by the square of the lapse. The scale gives the idlest a whole shrub, unless that
   would give somebody more than two.
+- Buds count toward the half shrub that each of the idlest needs to crouch. When they stand, they
+  have legs and drooping antennae, and they neither jostle nor are jostled.
 - A shrub's foliage leans toward its eyes, and its small clumps spread out around them. A big clump
   near the tail rests on the grass. Their twigs still start at the quiet joint.
 - Two people who tie may differ in height, by less than a segment, since their poses differ.
-- The keenest stand in the middle. The idlest crouches, so its height understates its chores, and
+- The keenest stand in the middle. A shrub crouches, so its height understates its chores, and
   leaves may partly hide its segments, but nobody else's. The number under each insect is exact.
 - Segments shrink so that the tallest insect fits, and are plain bands beyond 78 chores. Bands too
   thin to see blend into a sample of their colors. The poster widens for more people and longer

@@ -33,7 +33,7 @@ pub fn draw_antennae(edit sheet: Sheet, figure: Figure) {
   }
 }
 
-// The idlest's head has gone as green as the shrub, so all that shows is a pair of sleepy eyes.
+// The idlest's head has gone leaf green, so in a shrub all that shows is a pair of sleepy eyes.
 fn draw_lurker(edit sheet: Sheet, center: Point) {
   sheet.color_in(oval(center, face_radius + 6, head_half_height), "#2f9142", 6)
   for side in [-1.0, 1.0] {

@@ -32,6 +32,10 @@ fn check_faces(portrait: Portrait) {
     expect eyes.size == 2
     expect eyes.all(eye => eye.width() >= 24 and head.grown(2).contains(eye))
     expect not eyes[0].overlaps(eyes[1])
+    for eye in eyes {
+      has_lid = faces[index].any(mark => mark.fill == skin and eye.grown(2).contains(mark.box()))
+      expect has_lid == portrait.did_least(sitter)
+    }
 
     for other, marks in faces {
       if other != index { expect not extent(marks).overlaps(head) }

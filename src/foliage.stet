@@ -64,11 +64,11 @@ fn place(edit sheet: Sheet, piece: Piece, base: Point, degrees: F64, size: F64) 
 // One leaf, lying on its side, for the key.
 pub fn draw_sample(edit sheet: Sheet, base: Point) { place(edit sheet, :leaf, base, 80, 1) }
 
-// Only the idlest has foliage in front, and so little that the segments can still be counted.
+// Only a shrub has foliage in front, and so little that the segments can still be counted.
 pub type Layer = behind | in_front
 
 fn layer_of(figure: Figure, piece: Int) -> Layer {
-  if figure.standing is :idlest and piece % 8 == 7 { :in_front } else { :behind }
+  if figure.posture is :crouching and piece % 8 == 7 { :in_front } else { :behind }
 }
 
 // Pieces alternate between the two sides of the body, and the golden ratio spreads them evenly.
@@ -100,7 +100,7 @@ fn place_in_shrub(figure: Figure, joint: Int, pieces: i128) -> Point {
 fn draw_clump(edit sheet: Sheet, lineup: Lineup, figure: Figure, joint: Int, layer: Layer) {
   foliage = growth.grow(figure.member.lapses[joint], lineup.scale)
   root = figure.joints[joint]
-  is_shrub = figure.standing is :idlest
+  is_shrub = figure.posture is :crouching
   drawn_to = if is_shrub { place_in_shrub(figure, joint, foliage.pieces) } else { root }
 
   // No clump grows down into the ground.

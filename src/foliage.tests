@@ -47,7 +47,7 @@ fn check_places(portrait: Portrait) {
   (page, ground) = (page_of(portrait.svg), portrait.ground())
   for sitter in portrait.sitters {
     (head, joints, is_shrub) =
-      (portrait.head(sitter), portrait.joints(sitter), portrait.did_least(sitter))
+      (portrait.head(sitter), portrait.joints(sitter), portrait.is_shrub(sitter))
     for index, clump in clumps_of(portrait, sitter) {
       if clump.pieces.is_empty() { continue }
       expect page.contains(reach(clump.pieces))
@@ -187,7 +187,7 @@ fn check_layers(portrait: Portrait) {
     (_, some(later)) =
       portrait.svg.cut_text("<g class=\"segment\"><title>{sitter.name}") else continue
     in_front = groups(later, "foliage")
-    if portrait.did_least(sitter) {
+    if portrait.is_shrub(sitter) {
       own = in_front.filter(clump => clump.title.starts_with(sitter.name))
       expect own.sum(clump => clump.source.count("<use ")) * 8
         <= clumps_of(portrait, sitter).sum(clump => clump.pieces.size)
@@ -197,7 +197,7 @@ fn check_layers(portrait: Portrait) {
   }
 }
 
-test "no leaf is in front of anyone's stripes but the idlest's" (family: Family) {
+test "no leaf is in front of anyone's stripes but a shrub's" (family: Family) {
   check_layers(family.portrait())
 }
 

@@ -46,6 +46,9 @@ pub fn choose_scale(span: Lapse, everyone: [i128], idlest: [i128]) -> Scale {
   max(wanted, (leafiest + 1) / 2)
 }
 
+// Whether each of the idlest grows at least half a shrub's worth, counting their buds.
+pub fn gives_cover(scale: Scale, idlest: [i128]) -> Bool { idlest.all(own => 2 * own >= scale) }
+
 // How far from its joint a piece sprouts, in the poster's units. Pieces are numbered from 0, and
 // each has the same area to itself.
 pub fn distance(piece: i128) -> F64 { 10 + 7.9 * F64(max(piece - 2, 0)).sqrt() }

@@ -28,3 +28,4 @@ test "a household that's always busy has a shrub too, though some of it is buds"
 }
 
 expect choose_scale(10, [20, 100], []) == 100
+expect gives_cover(100, [50, 200]) and not gives_cover(100, [49, 200])

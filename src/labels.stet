@@ -1,7 +1,7 @@
 // Says who everyone is. Each label stays in its owner's column.
 import ./crayon { Point, Sheet, heading, ink, point }
 import ./lettering
-import ./lineup { Figure, Lineup, guess_height, name_row_height, name_size }
+import ./lineup { Figure, Lineup, name_row_height, name_size }
 
 const below_ground = 88.0
 const arrow_wax = "#e5312b"
@@ -25,13 +25,13 @@ fn wobbly_arrow(edit sheet: Sheet, from: Point, to: Point) {
   )
 }
 
-// Most names go under their owner's feet. The idlest's is a guess, which hangs over the shrub.
-pub fn draw(edit sheet: Sheet, figure: Figure, ground: F64) {
-  middle = figure.column.middle()
+// Most names go under their owner's feet. The idlest's is a guess, which hangs over their head.
+pub fn draw(edit sheet: Sheet, lineup: Lineup, figure: Figure) {
+  (middle, ground) = (figure.column.middle(), lineup.ground)
   rows_height = F64(figure.name_rows.size) * name_row_height
   var tally_baseline = ground + below_ground
   if figure.standing is :idlest {
-    last_baseline = ground - guess_height
+    last_baseline = ground - lineup.guess_height
     write_name(edit sheet, figure, last_baseline - rows_height + name_row_height)
     wobbly_arrow(
       edit sheet,

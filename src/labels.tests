@@ -54,15 +54,18 @@ fn check_labels(portrait: Portrait) {
   // These are what a label has to keep clear of.
   var taken =
     (groups(portrait.svg, "face") + groups(portrait.svg, "key")).map(group => extent(group.marks()))
+  prizes = groups(portrait.svg, "prize").map(group => extent(group.marks()))
 
   for sitter in portrait.sitters {
     label = label_of(portrait, sitter)
     check_words(portrait, sitter, label)
     check_place(portrait, sitter, label)
-    boxes = (label.name + label.tally).map(line => line.box)
+    var boxes = (label.name + label.tally).map(line => line.box)
+    if portrait.did_least(sitter) { boxes.push(extent(label.arrow)) }
     for box in boxes {
       expect page_of(portrait.svg).contains(box)
       expect not taken.any(other => other.overlaps(box))
+      expect portrait.is_shrub(sitter) or not prizes.any(prize => prize.overlaps(box))
     }
 
     taken.extend(boxes)

@@ -1,4 +1,4 @@
-// Draws six legs for everyone but the idlest: two to stand on tiptoe, and four to jostle with.
+// Draws six legs for everyone but a shrub: two to stand on tiptoe, and four to jostle with.
 import math { tau }
 import ./body
 import ./crayon { Point, Sheet, around, heading, point }
@@ -50,6 +50,11 @@ fn wave(edit sheet: Sheet, shoulder: Point, side: F64) -> Point {
   arm[1]
 }
 
+fn dangle(edit sheet: Sheet, shoulder: Point, side: F64) {
+  arm = around(shoulder, side, [(52, 6), (62, 50)]).map(at => sheet.near(at, 4))
+  limb(edit sheet, shoulder, arm[0], arm[1])
+}
+
 // Digs an elbow into the neighbor's side, with a flash where it lands.
 fn elbow(edit sheet: Sheet, root: Point, neighbor: Figure, side: F64) {
   ribs = spine_at(neighbor, max(root.y, neighbor.neck().y) + 34)
@@ -76,6 +81,13 @@ fn draw_side(edit sheet: Sheet, lineup: Lineup, seat: Int, side: Int) -> Point? 
   (shoulder, outward) = (below_neck(figure, 0.15, 46), F64(side))
   stand(edit sheet, figure, outward, lineup.ground)
 
+  // The idlest neither jostle nor are jostled, which keeps arms away from their arrows.
+  if figure.standing is :idlest {
+    hand_on_hip(edit sheet, figure, outward)
+    dangle(edit sheet, shoulder, outward)
+    return none
+  }
+
   if lineup.figures.get(seat + side) is some(neighbor) and neighbor.standing is not :idlest {
     if neighbor.joints.size > figure.joints.size {
       elbow(edit sheet, shoulder, neighbor, outward)
@@ -95,7 +107,7 @@ fn draw_side(edit sheet: Sheet, lineup: Lineup, seat: Int, side: Int) -> Point? 
 
 pub fn draw(edit sheet: Sheet, lineup: Lineup, seat: Int) {
   figure = lineup.figures[seat]
-  if figure.standing is :idlest { return }
+  if figure.posture is :crouching { return }
   sheet.group("limbs", figure.member.name, (edit inner) => {
     _ = draw_side(edit inner, lineup, seat, -1)
     right_hand = draw_side(edit inner, lineup, seat, 1)

@@ -1,4 +1,4 @@
-import ./families { Family }
+import ./families { Family, Portrait, each_awkward_portrait }
 import ./log
 import ./picture
 
@@ -25,7 +25,7 @@ test "an insect has six legs, whoever its neighbors are" {
   lineup = line_up([each(1, 7, 8), each(2, 8, 300), 8])
   for seat, figure in lineup.figures {
     legs = limbs_of(lineup, seat).count("stroke-width=\"{limb_width}\"")
-    expect legs == if figure.standing is :idlest { 0 } else { 6 }
+    expect legs == if figure.posture is :crouching { 0 } else { 6 }
   }
 }
 
@@ -34,10 +34,9 @@ test "the runner-up elbows the winner, and nobody elbows a shrub" {
   expect not limbs_of(line_up([9, 1]), 0).contains("#ffd21f")
 }
 
-test "legs grow from their owner's body, and two of them reach the ground" (family: Family) {
-  portrait = family.portrait()
+fn check_legs(portrait: Portrait) {
   ground = portrait.ground()
-  for sitter in portrait.sitters.filter(sitter => not portrait.did_least(sitter)) {
+  for sitter in portrait.sitters.filter(sitter => not portrait.is_shrub(sitter)) {
     marks = portrait.marks(sitter, "limbs")
     legs = marks.filter(mark => mark.thickness == limb_width)
     body = picture.box_around(portrait.joints(sitter)).grown(0.1)
@@ -47,6 +46,12 @@ test "legs grow from their owner's body, and two of them reach the ground" (fami
     expect picture.page_of(portrait.svg).contains(picture.extent(marks))
   }
 }
+
+test "legs grow from their owner's body, and two of them reach the ground" (family: Family) {
+  check_legs(family.portrait())
+}
+
+test "so they do in awkward households" { check_legs(each_awkward_portrait()) }
 
 test "no elbow is painted over a segment" (family: Family) {
   (_, later) = family.portrait().svg.cut_text("<g class=\"segment\">")

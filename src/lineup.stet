@@ -9,12 +9,11 @@ import ./growth
 import ./household { Member, Standing }
 import ./lettering
 import ./log { Log }
-import ./spine { Spine, segment_length }
+import ./spine { Posture, Spine, segment_length }
 
 pub const name_size = 34.0
 pub const name_row_height = 54.0
 pub const face_radius = 44.0
-pub const guess_height = 520.0  // How far above the ground the idlest's label is.
 pub const title_height = 240.0
 
 const max_segment = 96.0
@@ -25,6 +24,8 @@ const tail_clearance = 62.0
 const max_sway = 46.0
 const crouch_height = 110.0
 const crouch_reach = 74.0
+const shrub_guess_height = 520.0
+const arrow_room = 320.0  // From an upright neck to the label over it.
 const min_poster_width = 1100
 const side_margin = 140  // For the foliage and the prize, which reach out of their columns.
 
@@ -32,18 +33,21 @@ const side_margin = 140  // For the foliage and the prize, which reach out of th
 pub data Figure {
   member: Member,
   standing: Standing,
+  posture: Posture,
   column: Column,
   name_rows: List<Text>,
   joints: List<Point>,
 }
 
 // The figures are in order from left to right, and `segment` is the length of every segment.
+// `guess_height` is how far above the ground the idlest's labels are.
 pub data Lineup {
   figures: List<Figure>,
   scale: growth.Scale,
   segment: F64,
   width: Int,
   ground: F64,
+  guess_height: F64,
 }
 
 pub fn Figure.neck(self) -> Point { @joints[@joints.size - 1] }
@@ -75,7 +79,7 @@ fn swaying(count: Size, segment: F64, edit dice: random.Rng) -> List<F64> {
   List.filled_by(count, i => side * sway * (turn * F64(i + 1) / F64(count)).sin())
 }
 
-// The same for the idlest, who folds up like a carpenter's rule to fit in a shrub.
+// The same for someone who folds up like a carpenter's rule to fit in a shrub.
 fn crouching(count: Size, segment: F64) -> List<F64> {
   claim result.size == count
 
@@ -91,9 +95,9 @@ fn crouching(count: Size, segment: F64) -> List<F64> {
   aims
 }
 
-// How high the tail is held. The idlest sinks to the ground, unless that would bury its eyes.
-fn clearance(standing: Standing, body: F64) -> F64 {
-  if standing is :idlest { (100 - body).clamp(24, tail_clearance) } else { tail_clearance }
+// How high the tail is held. A shrub sinks to the ground, unless that would bury its eyes.
+fn clearance(posture: Posture, body: F64) -> F64 {
+  if posture is :crouching { (100 - body).clamp(24, tail_clearance) } else { tail_clearance }
 }
 
 fn whole(length: F64) -> Int { length.round().to_int() else panic("a length is finite") }
@@ -104,27 +108,27 @@ spec fn is_modest(count: Size, segment: F64, ground: F64) -> Bool {
 }
 
 // Swaying lowers the neck by less than a segment, but crouching may lower it by any amount.
-spec fn is_neck_height(y: F64, count: Size, standing: Standing, segment: F64, ground: F64) -> Bool {
+spec fn is_neck_height(y: F64, count: Size, posture: Posture, segment: F64, ground: F64) -> Bool {
   opaque
   upright = ground - tail_clearance - F64(count) * segment
-  y >= upright - 2e-5 and (standing == :idlest or y <= upright + 0.8 * segment + 2e-5)
+  y >= upright - 2e-5 and (posture == :crouching or y <= upright + 0.8 * segment + 2e-5)
 }
 
 proof fn a_longer_body_is_taller(
   y: F64,
   count: Size,
-  standing: Standing,
+  posture: Posture,
   other_y: F64,
   other_count: Size,
-  other_standing: Standing,
+  other_posture: Posture,
   segment: F64,
   ground: F64,
 ) {
   claim if count > other_count
-      and standing != :idlest
+      and posture == :upright
       and is_modest(count, segment, ground)
-      and is_neck_height(y, count, standing, segment, ground)
-      and is_neck_height(other_y, other_count, other_standing, segment, ground) {
+      and is_neck_height(y, count, posture, segment, ground)
+      and is_neck_height(other_y, other_count, other_posture, segment, ground) {
     y < other_y
   }
 }
@@ -132,24 +136,24 @@ proof fn a_longer_body_is_taller(
 // Returns the joints of an insect that stands on the ground at `spot`.
 fn pose(
   count: Size,
-  standing: Standing,
+  posture: Posture,
   segment: F64,
   spot: Point,
   edit dice: random.Rng,
 ) -> List<Point> {
   claim result.size == count + 1
   claim if is_modest(count, segment, spot.y) {
-    is_neck_height(result[count].y, count, standing, segment, spot.y)
+    is_neck_height(result[count].y, count, posture, segment, spot.y)
   }
 
-  tail = point(spot.x, spot.y - clearance(standing, F64(count) * segment))
-  (aims, reach) = match standing {
-    :idlest => (crouching(count, segment), crouch_reach)
-    :winner | :keen => (swaying(count, segment, edit dice), max_sway)
+  tail = point(spot.x, spot.y - clearance(posture, F64(count) * segment))
+  (aims, reach) = match posture {
+    :crouching => (crouching(count, segment), crouch_reach)
+    :upright => (swaying(count, segment, edit dice), max_sway)
   }
 
   unit = segment / F64(segment_length)
-  posed = Spine.new(aims.map(x => whole(x / unit)), whole(reach / unit), standing)
+  posed = Spine.new(aims.map(x => whole(x / unit)), whole(reach / unit), posture)
   posed.joints.map(joint => tail + point(F64(joint.x), -F64(joint.y)) * unit)
 }
 
@@ -164,15 +168,23 @@ fn name_rows(name: Str, standing: Standing) -> List<Text> {
 }
 
 // A column widens for a long name, and for the foliage of a long lapse.
-fn column_width(member: Member, standing: Standing, scale: growth.Scale) -> Size {
+fn column_width(member: Member, standing: Standing, posture: Posture, scale: growth.Scale) -> Size {
   longest_lapse = member.lapses.max() else panic("everyone has a lapse")
   var width = max(200, 1.6 * growth.radius(growth.grow(longest_lapse, scale).pieces))
   if standing is :idlest { width = max(width, 340) }
+
+  // The label over an upright head is as high as a neighbor's prize and foliage.
+  spare = if standing is :idlest and posture is :upright { 2 * F64(side_margin) } else { 44.0 }
   for row in name_rows(member.name, standing) {
-    width = max(width, lettering.width_of(row, name_size) + 44)
+    width = max(width, lettering.width_of(row, name_size) + spare)
   }
 
   whole(width)
+}
+
+// The idlest all have the same posture, and bodies of the same length.
+fn guess_height_of(has_cover: Bool, body: F64) -> F64 {
+  if has_cover { shrub_guess_height } else { tail_clearance + body + arrow_room }
 }
 
 spec fn chores(figure: Figure) -> Int { figure.member.deeds.size }
@@ -219,11 +231,16 @@ pub fn Lineup.new(log: Log, seed: u64) -> Lineup {
   }
 
   scale = growth.choose_scale(log.period.end - log.period.start, idleness, of_idlest)
+  has_cover = growth.gives_cover(scale, of_idlest)
+  postures = standings.map(standing => spine.posture_of(standing, has_cover))
 
-  widths = List.filled_by(members.size, i => column_width(members[i], standings[i], scale))
+  widths =
+    List.filled_by(members.size, i => column_width(members[i], standings[i], postures[i], scale))
   width = max(widths.sum() + 2 * side_margin, min_poster_width)
   most = F64(counts.max() else panic("a log has somebody in it"))
   segment = min(max_segment, max_body / max(most, 1))
+  fewest = F64(counts.min() else panic("a log has somebody in it"))
+  guess_height = guess_height_of(has_cover, fewest * segment)
   var height = headroom + most * segment + tail_clearance
   for i, standing in standings {
     if standing is not :idlest { continue }
@@ -242,22 +259,24 @@ pub fn Lineup.new(log: Log, seed: u64) -> Lineup {
     invariant every j, figure in figures {
       figure.member == members[j]
         and figure.standing == standings[j]
+        and figure.posture == postures[j]
         and figure.column == strips[j]
         and figure.joints.size == counts[j] + 1
     }
 
     invariant every j, figure in figures {
       if is_modest(counts[j], segment, ground) {
-        is_neck_height(figure.joints[counts[j]].y, counts[j], standings[j], segment, ground)
+        is_neck_height(figure.joints[counts[j]].y, counts[j], postures[j], segment, ground)
       }
     }
 
     figures.push(Figure {
       member: members[i],
       standing: standings[i],
+      posture: postures[i],
       column,
       name_rows: name_rows(members[i].name, standings[i]),
-      joints: pose(counts[i], standings[i], segment, point(column.middle(), ground), edit dice),
+      joints: pose(counts[i], postures[i], segment, point(column.middle(), ground), edit dice),
     })
   }
 
@@ -272,14 +291,14 @@ pub fn Lineup.new(log: Log, seed: u64) -> Lineup {
     a_longer_body_is_taller(
       figures[i].joints[counts[i]].y,
       counts[i],
-      standings[i],
+      postures[i],
       figures[j].joints[counts[j]].y,
       counts[j],
-      standings[j],
+      postures[j],
       segment,
       ground,
     )
   }
 
-  Lineup { figures, scale, segment, width, ground }
+  Lineup { figures, scale, segment, width, ground, guess_height }
 }

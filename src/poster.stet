@@ -14,13 +14,13 @@ import ./scenery
 // The shrubs come first, or the leaves in front of them could hide a neighbor's stripes.
 fn draw_bodies(edit sheet: Sheet, lineup: Lineup, palette: Palette) {
   for figure in lineup.figures {
-    if figure.standing is not :idlest { continue }
+    if figure.posture is :upright { continue }
     body.draw(edit sheet, figure, lineup.segment, palette)
     foliage.draw(edit sheet, lineup, figure, :in_front)
   }
 
   for figure in lineup.figures {
-    if figure.standing is not :idlest { body.draw(edit sheet, figure, lineup.segment, palette) }
+    if figure.posture is :upright { body.draw(edit sheet, figure, lineup.segment, palette) }
   }
 }
 
@@ -50,7 +50,7 @@ pub fn paint(log: Log, title: Str, seed: u64) -> Text {
   draw_faces(edit sheet, lineup)
   for figure in lineup.figures {
     sheet.group("name", figure.name_rows.join(" "), (edit inner) => {
-      labels.draw(edit inner, figure, lineup.ground)
+      labels.draw(edit inner, lineup, figure)
     })
   }
 

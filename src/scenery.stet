@@ -83,7 +83,9 @@ pub fn draw(edit sheet: Sheet, lineup: Lineup, title: Str, period: Period) {
   wash(edit sheet, width, title_height + 10, lineup.ground - 30, "#dcecf8", 10)
   draw_sun(edit sheet, point(104, 122))
   draw_cloud(edit sheet, point(width - 120, 140))
-  is_sky_free = lineup.ground > 1300  // On a short poster, a label may be here.
+
+  // On a short poster a label may be here, and so may the one over an idler who stands upright.
+  is_sky_free = lineup.ground - lineup.guess_height > 780
   if is_sky_free {
     draw_cloud(edit sheet, point(width * 0.15, title_height + 110))
   }

@@ -51,17 +51,24 @@ pub type Spine { pub readonly joints: List<Joint> }
 
 pub fn Spine.height(self) -> Int { @joints[@joints.size - 1].y }
 
+pub type Posture = upright | crouching
+
+// Only the idlest crouch, and only if they have the foliage to hide in.
+pub fn posture_of(standing: Standing, has_cover: Bool) -> Posture {
+  if standing is :idlest and has_cover { :crouching } else { :upright }
+}
+
 // Swaying may cost this much height in all. It's less than a segment, so no place is lost by it.
 pub const max_sway_loss = 880
 
 // Builds one segment for each of `aims`, which is the x that the pose wants for its upper joint.
-// No joint strays more than `reach` to either side. Only the idlest may crouch.
-pub fn Spine.new(aims: [Int], reach: Size, standing: Standing) -> Spine {
+// No joint strays more than `reach` to either side.
+pub fn Spine.new(aims: [Int], reach: Size, posture: Posture) -> Spine {
   claim result.joints.size == aims.size + 1
   claim every joint in result.joints { -reach <= joint.x <= reach }
   claim 0 <= result.height() <= aims.size * segment_length
-  claim if standing != :idlest { result.height() > (aims.size - 1) * segment_length }
-  claim if standing != :idlest {
+  claim if posture == :upright { result.height() > (aims.size - 1) * segment_length }
+  claim if posture == :upright {
     result.height() >= aims.size * segment_length - max_sway_loss
   }
 
@@ -73,11 +80,11 @@ pub fn Spine.new(aims: [Int], reach: Size, standing: Standing) -> Spine {
     invariant every i in 1..joints.size { is_one_segment(joints[i - 1], joints[i]) }
     invariant every joint in joints { -reach <= joint.x <= reach }
     invariant 0 <= top.y <= index * segment_length
-    invariant standing == :idlest or top.y >= index * segment_length - max_sway_loss
+    invariant posture == :crouching or top.y >= index * segment_length - max_sway_loss
 
     posed = step_toward(top, aim)
     loss = (index + 1) * segment_length - posed.y
-    is_allowed = posed.x.abs() <= reach and (standing == :idlest or loss <= max_sway_loss)
+    is_allowed = posed.x.abs() <= reach and (posture == :crouching or loss <= max_sway_loss)
     top = if is_allowed { posed } else { Joint { x: top.x, y: top.y + segment_length } }
     joints.push(top)
   }
@@ -92,9 +99,18 @@ pub proof fn ranking_survives_posing(
   my_reach: Size,
   your_reach: Size,
   everyone: [Size],
+  has_cover: Bool,
 ) {
   require everyone.has(my_aims.size), everyone.has(your_aims.size), my_aims.size > your_aims.size
 
-  claim Spine.new(my_aims, my_reach, household.standing(my_aims.size, everyone)).height()
-    > Spine.new(your_aims, your_reach, household.standing(your_aims.size, everyone)).height()
+  claim Spine.new(
+    my_aims,
+    my_reach,
+    posture_of(household.standing(my_aims.size, everyone), has_cover),
+  ).height()
+    > Spine.new(
+      your_aims,
+      your_reach,
+      posture_of(household.standing(your_aims.size, everyone), has_cover),
+    ).height()
 }
