@@ -206,6 +206,14 @@ pub fn Lineup.new(log: Log, seed: u64) -> Lineup {
         and every other in result.figures { chores(other) >= chores(figure) })
   }
 
+  // Only the idlest crouch, and just when each of them has at least half a shrub.
+  claim every figure in result.figures {
+    (figure.posture == :crouching)
+      == (figure.standing == :idlest and every other in result.figures {
+        other.standing != :idlest or 2 * growth.idleness(other.member.lapses) >= result.scale
+      })
+  }
+
   // Whoever did more has their neck higher up the poster. The limits keep rounding small.
   claim if result.ground <= 1e9 and every figure in result.figures { chores(figure) <= 1_000_000 } {
     every figure in result.figures {
@@ -227,11 +235,20 @@ pub fn Lineup.new(log: Log, seed: u64) -> Lineup {
   idleness = members.map(member => growth.idleness(member.lapses))
   var of_idlest = List<i128>()
   for i, standing in standings {
+    invariant every j in 0..i { standings[j] != :idlest or of_idlest.has(idleness[j]) }
+    invariant every own in of_idlest {
+      any j in 0..i { standings[j] == :idlest and idleness[j] == own }
+    }
+
     if standing is :idlest { of_idlest.push(idleness[i]) }
   }
 
   scale = growth.choose_scale(log.period.end - log.period.start, idleness, of_idlest)
   has_cover = growth.gives_cover(scale, of_idlest)
+  prove has_cover == every j in 0..members.size {
+    standings[j] != :idlest or 2 * growth.idleness(members[j].lapses) >= scale
+  }
+
   postures = standings.map(standing => spine.posture_of(standing, has_cover))
 
   widths =
@@ -241,8 +258,12 @@ pub fn Lineup.new(log: Log, seed: u64) -> Lineup {
   segment = min(max_segment, max_body / max(most, 1))
   fewest = F64(counts.min() else panic("a log has somebody in it"))
   guess_height = guess_height_of(has_cover, fewest * segment)
+  prove if most <= 1e6 { 0 <= fewest <= most and 9e-4 <= segment <= max_segment }
+  prove if most <= 1e6 { guess_height >= 0 }
   var height = headroom + most * segment + tail_clearance
   for i, standing in standings {
+    invariant if most <= 1e6 { height >= 0 }
+
     if standing is not :idlest { continue }
     height =
       max(height, guess_height + F64(name_rows(members[i].name, standing).size) * name_row_height)
