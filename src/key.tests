@@ -48,7 +48,8 @@ test "the key changes no small letter, in any alphabet" {
 fn check_key(kinds: [Text]) {
   text = "when,who,what,kind\n" + kinds.map(kind => "2027-01-04,Al,,{kind}\n").join("")
   svg = poster.paint(log.parse(text), "Us", 1)
-  expected: List<Text> = Set.of(kinds).keys() + ["doing nothing"]
+  commonest_first = Set.of(kinds).keys().sorted_by(kind => -kinds.count(other => other == kind))
+  expected: List<Text> = commonest_first + ["doing nothing"]
   expect groups(svg, "key").size == expected.size
 
   var taken = groups(svg, "name").map(name => extent(name.marks()))
