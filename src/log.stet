@@ -188,6 +188,7 @@ fn read_rows(text: Str) -> Log {
   var people = Map<Text, Person>()
   var period: Period? = none
   loop {
+    // Once there's a date, there's a person, and whole days that cover every deed so far.
     invariant if period is some(days) { people.size > 0 and is_whole_days(days) }
     invariant every _, person in people {
       if period is some(days) { covers(days, person) } else { person.deeds.is_empty() }
