@@ -14,7 +14,12 @@ expect scribbled(1) == scribbled(1) and scribbled(1) != scribbled(2)
 test "a scribble covers its shape, and strays less than the crayon's width" (seed: u64) {
   path = scribbled(seed).split('"').get(1) else panic("a path starts with its data")
   numbers = path.trim_prefix("M").words().filter_map(word => word.to_float())
-  expect numbers.size > 40
+
+  // It goes from corner to corner, which is at least 135 across its strokes, in steps of up to
+  // 7.75.
+  [x, y] = numbers.last_items(2) else panic("a scribble has an end")
+  expect (point(x, y) - point(numbers[0], numbers[1])).length() > 120
+  expect numbers.size / 2 >= 18
   expect numbers.all(value => -5 < value < 105)
 }
 
