@@ -2,6 +2,7 @@
 import server/scenarios { CommandResult, read_file, run_command, write_file }
 
 const chores = "when,who,what\n2027-01-04,Mum,bins\n,Dad,\n"
+const a_log = "--out is a chore log, which would be lost"
 const not_a_picture = "--out isn't an earlier picture, and would be lost"
 
 fn with_tool(scene: fn()) {
@@ -49,8 +50,7 @@ test "no chore log is overwritten, wherever the poster's own log comes from" wit
   source = each("log.csv", "-")
   with_tool(() => {
     write_file("other.csv", other)
-    expect run_command("{source} -o other.csv", input: chores)
-      == refusal("--out is a chore log, which would be lost")
+    expect run_command("{source} -o other.csv", input: chores) == refusal(a_log)
     expect read_file("other.csv") == other
   })
 }
@@ -76,8 +76,9 @@ test "a file that isn't a picture keeps every byte" (part: PartOfTag, rest: List
     with scenarios {
   earlier = concat(["<svg"[..part], rest])
   if earlier.is_empty() or earlier.starts_with("<svg") { return }
+  reason = if log.has_header(earlier.utf8_lossy()) { a_log } else { not_a_picture }
   with_tool(() => {
-    expect save_over(earlier) == (refusal(not_a_picture), some(earlier))
+    expect save_over(earlier) == (refusal(reason), some(earlier))
   })
 }
 
