@@ -33,14 +33,15 @@ fn wrap(label: Str, room: F64) -> List<Text> {
   for character in unbreakable_parts(label, room) {
     while character != " " and not line.is_empty() and text_width(line + character) > room {
       (full, carried) = line.cut_last(' ')
-      lines.push(full)
+      lines.push(full.trim_end())
       line = carried else ""
     }
 
     line.add(character)
   }
 
-  lines + [line]
+  lines.push(line.trim_end())
+  lines
 }
 
 fn Entry.new(symbol: Symbol, label: Str, room: F64) -> Entry {
