@@ -1,20 +1,27 @@
 # Notes
 
 ## Open questions about the spec
-- **Is `-o /dev/stdout` a device when the shell has sent it to a file?** We take it to be one, and
-  likewise /dev/stderr, so `>> page.html` adds the poster to that file, unless it starts like a log.
+- **Should other dark segments be easier to count too?** The ticket names only bins. We mend the
+  black crayon, so a kind that borrows it in a log with no bins gets the same pale outline. Fixing's
+  navy is nearly as dark, and is left as it was.
 
 ## Rules that must always hold
-1. Every chore that I did is one segment of my body, oldest at the tail, in its kind's color. I get
-   nobody else's.
+1. Every chore that I did in the poster's days is one segment of my body, oldest at the tail, in its
+   kind's color. I get nobody else's.
 2. All segments on the poster are the same length.
 3. If I did more than you, I stand taller than you, however we pose.
 4. A longer lapse grows more foliage than a shorter one, whoever it belongs to. Foliage compares
    within one poster, since each has its own scale.
-5. Everyone's face and name can be seen, whether the idlest stands or crouches.
-6. The prize goes to whoever did the most, and "(we think)" to whoever did the least.
-7. Every row that I wrote in the log is on the poster, or I'm told which line stopped it.
+5. Every insect's face and name can be seen, whether the idlest stands or crouches.
+6. Among the insects, the prize goes to whoever did the most, and "(we think)" to whoever did the
+   least.
+7. Every row that I wrote in the log counts, or I'm told which line stopped the poster, even if that
+   line is outside the chosen days.
 8. Saving a poster never destroys anything but an earlier picture.
+9. If I split the log's days among several posters, each chore is on exactly one of them.
+10. Time away grows no foliage: my lapses and my time away add up to exactly the poster's days.
+11. Everyone in the log is named once on the poster, and no suitcase or label hides a face, a name
+    or the key.
 
 ## Other rules
 - Segments go in time order. Chores at the same second keep the log's order.
@@ -22,9 +29,21 @@
   one with the longest lapse. If all did the same number, and it isn't zero, all win.
 - A lapse that's tiny beside the longest, at about a fiftieth or less, may be too small to see.
 - Kinds are a guess, from a fixed order of cues, and the `kind` column is the way out.
-- The poster covers whole days, from the log's first date to its last. The time before someone's
-  first chore sprouts at their tail, and the time since their last at their neck.
-- A date on a line with no job counts toward those days, so it can stretch the poster up to today.
+- The log's days run from its first date to its last, and the poster covers the chosen ones among
+  them. The time at home before someone's first chore in those days sprouts at their tail, and the
+  time since their last at their neck.
+- A date on a line with no job counts toward the log's days, so it can stretch the poster up to
+  today, and it moves `latest`. Such a line doesn't bring anyone home. A move's date doesn't count,
+  so a log of only moves has nothing to draw.
+- `latest` is written in small letters. If one option is given twice, the later one counts.
+- Segments, lapses, tallies, the prize, the idlest and the key go by the poster's days alone. Who
+  takes part, how their name is spelled and whether they're away go by the whole log.
+- An `away` lasts until that person's next `back`, `home` or chore. Someone whose very first move or
+  chore is `back` or `home` was away until then. Ties go in the log's order.
+- A trip leaves one lapse at its joint, of the time at home on both sides. Zero grows nothing.
+- Someone who's away for all of the poster's time, with no chore in it, is only named after "Away:".
+  That list breaks between names, and inside one only if it's too wide for a line.
+- A suitcase takes 24 hours away in the poster's days. Separate trips add up.
 - A date with no time is noon. Times are read to the second. A leap second, in a full timestamp with
   an offset, counts as the second before it.
 - Names that differ only in case, extra spaces, invisible characters or a curly apostrophe are one
@@ -36,7 +55,7 @@
 - A line that's empty, or has only spaces and tabs, is skipped, even above the header. It still
   counts in line numbers.
 - Foliage goes by the square of the lapse. The scale gives the idlest a whole shrub, unless that
-  would give somebody more than two.
+  would give somebody more than two. So if one of the idlest was hardly home, the leafiest has two.
 - Buds count toward the half shrub that each of the idlest needs to crouch. When they stand, they
   have legs and drooping antennae, and they neither jostle nor are jostled.
 - A shrub's foliage leans toward its eyes, and its small clumps spread out around them. A big clump
@@ -51,4 +70,7 @@
   A kind that's too wide for the key goes on several lines.
 - Names are hand-lettered in the Latin alphabet, with the common accents. A line with any other
   character uses the viewer's fonts.
-- The same log, title and seed always give the same poster.
+- Black segments, which are the bins', have a pale outline, so that a run of them can be counted.
+- Standard output and error count as devices even when they're sent to a file. So `-o /dev/stdout
+  >> page.html` adds the poster to that file, unless it starts like a log.
+- The same log, days, title and seed always give the same poster.
