@@ -1,6 +1,6 @@
 // Draws an insect's body, with one segment for each deed.
 import ./crayon { Point, Sheet, ink }
-import ./kinds { Palette }
+import ./kinds { Crayon, Palette }
 import ./lineup { Figure }
 import ./log
 
@@ -8,6 +8,7 @@ pub const half_width = 17.0
 
 // Shorter segments than this have no room for an outline each, and are drawn as plain bands.
 const min_outlined = 12.0
+const chalk = "#e6e0d6"
 const undercoat_length = 3.0
 const undercoat_overlap = 4.5  // More than the length, to reach past a fold in the next stroke.
 
@@ -29,11 +30,16 @@ fn band(edit sheet: Sheet, lower: Point, upper: Point, wax: Str, width: F64) {
     """)
 }
 
-pub fn draw_segment(edit sheet: Sheet, lower: Point, upper: Point, wax: Str) {
+// Ink doesn't show on black, so a run of black segments would be one pole.
+fn outline_wax(color: Crayon) -> Str {
+  if color is :black { chalk } else { ink }
+}
+
+pub fn draw_segment(edit sheet: Sheet, lower: Point, upper: Point, color: Crayon) {
   shape = outline(lower, upper)
-  sheet.color_in(shape, wax, 4.5)
-  band(edit sheet, lower, upper, wax, 7)
-  sheet.curve(shape + shape[..1], ink, 2.8)
+  sheet.color_in(shape, color.wax, 4.5)
+  band(edit sheet, lower, upper, color.wax, 7)
+  sheet.curve(shape + shape[..1], outline_wax(color), 2.8)
 }
 
 // A viewer fades or drops a band that's thinner than a pixel. So bands lie on longer strokes, which
@@ -57,13 +63,13 @@ pub fn draw(edit sheet: Sheet, figure: Figure, segment: F64, palette: Palette) {
 
   for index, deed in figure.member.deeds {
     (lower, upper) = (figure.joints[index], figure.joints[index + 1])
-    wax = palette.crayon_for(deed).wax
+    color = palette.crayon_for(deed)
     job = if deed.job.is_empty() { deed.kind } else { deed.job }
     sheet.group("segment", "{figure.member.name}, {log.date_of(deed.at)}: {job}", (edit inner) => {
       if segment < min_outlined {
-        band(edit inner, lower, upper, wax, 2 * half_width + inner.between(-5, 1))
+        band(edit inner, lower, upper, color.wax, 2 * half_width + inner.between(-5, 1))
       } else {
-        draw_segment(edit inner, lower, upper, wax)
+        draw_segment(edit inner, lower, upper, color)
       }
     })
   }

@@ -1,6 +1,7 @@
 // These tests measure the bodies in the finished SVG.
 import ./families { BusyFamily, Family, Portrait, each_awkward_portrait }
-import ./picture { Mark, extent, page_of }
+import ./picture { Mark, extent, groups, page_of }
+import ./poster
 
 const dishes_wax = "#2a6fdb"
 
@@ -56,6 +57,26 @@ test "each segment is colored in from joint to joint, and bodies stand apart" (f
 }
 
 test "so they do in awkward households" { check_bodies(each_awkward_portrait()) }
+
+// From 0 for black to 255 for white.
+fn brightness(wax: Str) -> F64 {
+  rgb = [1, 3, 5].map(at => F64(wax[at..at + 2].parse_digits(16) else panic("a wax is in hex")))
+  0.3 * rgb[0] + 0.59 * rgb[1] + 0.11 * rgb[2]
+}
+
+// Returns how much a segment's outline, which is its last mark, stands out from its color.
+fn contrast(segment: picture.Group) -> F64 {
+  marks = segment.marks()
+  (brightness(marks[marks.size - 1].stroke) - brightness(marks[1].fill)).abs()
+}
+
+test "the joints in a run of bins stand out as well as those of dishes, cooking or pets" {
+  jobs = ["bins", "bins", "bins", "dishes", "cooking", "pets"]
+  text = "when,who,what\n" + jobs.map(job => "2027-01-04,Al,{job}\n").join("")
+  contrasts = groups(poster.paint(log.parse(text), "Us", 1), "segment").map(contrast)
+  expect contrasts.size == 6
+  expect contrasts[..3].all(bins => contrasts[3..].all(other => bins >= other))
+}
 
 // A viewer blends away a mark that's thinner than a pixel, so a joint only shows if it's well
 // inside a longer one.

@@ -87,7 +87,7 @@ fn rows(all: [Entry], room: F64) -> List<List<Entry>> {
 
 fn draw_entry(edit sheet: Sheet, entry: Entry, left: Point) {
   match entry.symbol {
-    :segment(crayon) => body.draw_segment(edit sheet, left, left + point(46, -4), crayon.wax)
+    :segment(crayon) => body.draw_segment(edit sheet, left, left + point(46, -4), crayon)
     :leaf => foliage.draw_sample(edit sheet, left)
   }
 
