@@ -35,7 +35,7 @@
 - A date on a line with no job counts toward the log's days, so it can stretch the poster up to
   today, and it moves `latest`. Such a line doesn't bring anyone home. A move's date doesn't count,
   so a log of only moves has nothing to draw.
-- `latest` is written in small letters. If one option is given twice, the later one counts.
+- `latest` is written in small letters. If one option is given twice, only the later one is read.
 - Segments, lapses, tallies, the prize, the idlest and the key go by the poster's days alone. Who
   takes part, how their name is spelled and whether they're away go by the whole log.
 - An `away` lasts until that person's next `back`, `home` or chore. Someone whose very first move or

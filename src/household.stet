@@ -13,19 +13,17 @@ pub type Member {
   claim @lapses.size == @deeds.size + 1
 
 pub fn Member.new(person: Person, period: Period) -> Member {
-  require person.deeds.all(deed => period.start <= deed.at <= period.end)
-
   claim result.name == person.name
 
-  // No deed is lost or made up, and the oldest comes first.
-  claim is_permutation(result.deeds, person.deeds)
+  // No deed in the period is lost or made up, and the oldest comes first.
+  claim is_permutation(result.deeds, person.deeds_in(period))
   claim every i in 1..result.deeds.size { result.deeds[i - 1].at <= result.deeds[i].at }
 
   // Each deed is done when the lapse before it ends, and the lapses fill the whole period.
   claim every i, deed in result.deeds { period.start + result.lapses[..i + 1].sum() == deed.at }
   claim result.lapses.sum() == period.end - period.start
 
-  deeds = person.deeds.sorted_by(deed => deed.at)
+  deeds = person.deeds_in(period).sorted_by(deed => deed.at)
   var lapses = List<Lapse>(), previous = period.start
   for index, deed in deeds {
     invariant lapses.size == index and period.start + lapses.sum() == previous
@@ -39,11 +37,14 @@ pub fn Member.new(person: Person, period: Period) -> Member {
   Member { name: person.name, deeds, lapses }
 }
 
-pub fn members(log: Log) -> List<Member> {
-  claim result.size == log.people.size
-  claim every i, person in log.people { result[i] == Member.new(person, log.period) }
+// Everyone in the log, with their records for the poster's days.
+pub data Household { members: List<Member>, period: Period }
 
-  log.people.map(person => Member.new(person, log.period))
+pub fn Household.new(log: Log, period: Period) -> Household {
+  claim result.period == period and result.members.size == log.people.size
+  claim every i, person in log.people { result.members[i] == Member.new(person, period) }
+
+  Household { members: log.people.map(person => Member.new(person, period)), period }
 }
 
 pub type Standing = winner | keen | idlest

@@ -17,6 +17,12 @@ test "someone who did nothing has one lapse, as long as the log" {
   expect member([]).lapses == [100]
 }
 
+test "a deed counts from the period's first second to its last" {
+  al = member([(-1, "early"), (0, "first"), (99, "last"), (100, "late")])
+  expect al.deeds.map(deed => deed.job) == ["first", "last"]
+  expect al.lapses == [0, 99, 1]
+}
+
 expect standings([3, 9, 1, 4]) == [:keen, :winner, :idlest, :keen]
 expect standings([9, 0, 9, 0]) == [:winner, :idlest, :winner, :idlest]
 expect standings([2, 2]) == [:winner, :winner]

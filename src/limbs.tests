@@ -1,11 +1,13 @@
 import ./families { Family, Portrait, each_awkward_portrait }
+import ./household { Household }
 import ./log
 import ./picture
 
 fn line_up(counts: [Size]) -> Lineup {
   var text = "when,who,what\n"
   for who, count in counts { text.add("2027-01-04,{who},dishes\n".repeat(count)) }
-  Lineup.new(log.parse(text), 1)
+  parsed = log.parse(text)
+  Lineup.new(Household.new(parsed, parsed.period), 1)
 }
 
 fn limbs_of(lineup: Lineup, seat: Int) -> Text {

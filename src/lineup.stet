@@ -6,9 +6,8 @@ import unicode/wrapping
 import ./columns { Column }
 import ./crayon { Point, point }
 import ./growth
-import ./household { Member, Standing }
+import ./household { Household, Member, Standing }
 import ./lettering
-import ./log { Log }
 import ./spine { Posture, Spine, segment_length }
 
 pub const name_size = 34.0
@@ -189,9 +188,9 @@ fn guess_height_of(has_cover: Bool, body: F64) -> F64 {
 
 spec fn chores(figure: Figure) -> Int { figure.member.deeds.size }
 
-pub fn Lineup.new(log: Log, seed: u64) -> Lineup {
-  // Everyone in the log is there once, with their own record and one segment for each deed.
-  claim is_permutation(result.figures.map(figure => figure.member), household.members(log))
+pub fn Lineup.new(family: Household, seed: u64) -> Lineup {
+  // Every member is there once, with their own record and one segment for each deed.
+  claim is_permutation(result.figures.map(figure => figure.member), family.members)
   claim every figure in result.figures { figure.joints.size == chores(figure) + 1 }
 
   // Each is judged against all of the others.
@@ -229,7 +228,7 @@ pub fn Lineup.new(log: Log, seed: u64) -> Lineup {
       and every j in 0..i { result.figures[j].column.right <= figure.column.left }
   }
 
-  members = seating(household.members(log))
+  members = seating(family.members)
   counts: List<Size> = members.map(member => member.deeds.size)
   standings = counts.map(count => household.standing(count, counts))
   idleness = members.map(member => growth.idleness(member.lapses))
@@ -243,7 +242,7 @@ pub fn Lineup.new(log: Log, seed: u64) -> Lineup {
     if standing is :idlest { of_idlest.push(idleness[i]) }
   }
 
-  scale = growth.choose_scale(log.period.end - log.period.start, idleness, of_idlest)
+  scale = growth.choose_scale(family.period.end - family.period.start, idleness, of_idlest)
   has_cover = growth.gives_cover(scale, of_idlest)
   prove has_cover == every j in 0..members.size {
     standings[j] != :idlest or 2 * growth.idleness(members[j].lapses) >= scale

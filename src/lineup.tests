@@ -1,11 +1,12 @@
-import ./log { Deed, Period, Person }
+import ./log { Deed, Log, Period, Person }
 
 fn person(name: Str, count: Size) -> Person {
   Person { name, deeds: List.filled_by(count, i => Deed { at: i * i, job: "dishes" }) }
 }
 
 fn line_up(people: [Person], seed: u64 = 1) -> Lineup {
-  Lineup.new(Log { people, period: Period { start: 0, end: 86_400 } }, seed)
+  period = Period { start: 0, end: 86_400 }
+  Lineup.new(Household.new(Log { people, period }, period), seed)
 }
 
 test "the keenest stands in the middle, and the idlest on the right" {

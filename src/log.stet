@@ -22,7 +22,7 @@ pub data Deed { at: Second, job: Text, kind: Text = "" }
 // The deeds are in the order of the log's lines.
 pub data Person { name: Text, deeds: List<Deed> }
 
-// The whole days that a log covers. `end` is the midnight after the last of them.
+// The whole days that a log or a poster covers. `end` is the midnight after the last of them.
 pub data Period { start: Second, end: Second } where start < end
 
 pub data Log { people: List<Person>, period: Period }
@@ -63,6 +63,11 @@ pub fn date_of(at: Second) -> time.Date { time.date(Moment.from_seconds(at)) }
 
 pub fn Period.first_day(self) -> time.Date { date_of(@start) }
 pub fn Period.last_day(self) -> time.Date { date_of(@end - 1) }
+pub fn Period.has(self, at: Second) -> Bool { @start <= at < @end }
+
+pub fn Person.deeds_in(self, period: Period) -> List<Deed> {
+  @deeds.filter(deed => period.has(deed.at))
+}
 
 // Returns the smallest period that has both `period` and the whole day that `at` is in.
 fn including(period: Period?, at: Second) -> Period {

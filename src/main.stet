@@ -1,5 +1,7 @@
 import cli
 import io
+import time
+import ./days
 import ./log
 import ./poster
 
@@ -20,10 +22,31 @@ data Options {
   out: cli.File?,              // save the poster here, and don't print it
   title: Text = "Our Family",  // the poster's heading
   seed: u64 = 1,               // another number gives other poses
+  week: days.Week?,            // draw the Monday to Sunday that holds this date, or the latest
+  month: days.Month?,          // draw this month, such as 2027-01, or the latest
+  from: time.Date?,            // the first day to draw, such as 2027-01-04
+  to: time.Date?,              // the last day to draw
 }
+  where week is none or (month is none and from is none and to is none),
+    "--week can't go with --month, --from or --to",
+    month is none or (from is none and to is none), "--month can't go with --from or --to",
+    not (from is some(first) and to is some(last) and first > last), "--from is after --to"
 
 Options is cli.Cli {
-  log as "LOG", out as "-o --out FILE", title as "--title TEXT", seed as "--seed N"
+  log as "LOG",
+  out as "-o --out FILE",
+  title as "--title TEXT",
+  seed as "--seed N",
+  week as "--week DATE|latest",
+  month as "--month MONTH|latest",
+  from as "--from DATE",
+  to as "--to DATE"
+}
+
+fn Options.choice(self) -> days.Choice {
+  if @week is some(week) { return :week(week) }
+  if @month is some(month) { return :month(month) }
+  :between(@from, @to)
 }
 
 type Failure = not_utf8 | out_is_the_log | out_is_a_log | out_is_not_a_picture
@@ -81,7 +104,7 @@ fn run(options: Options) {
 
   contents = io.reader_or_stdin(source).read_all()
   text = contents.utf8() else fail Failure.not_utf8
-  svg = poster.paint(log.parse(text), options.title, options.seed)
+  svg = poster.paint(log.parse(text), options.title, options.seed, options.choice())
 
   // This comes last, since a file may be written while we wait for the log.
   if out is some(path) and would_be_lost(path) { fail Failure.out_is_not_a_picture }

@@ -1,8 +1,10 @@
 // Paints the poster from back to front. Faces and names come last, so that nothing can cover them.
 import ./body
 import ./crayon { Sheet, ink, point }
+import ./days
 import ./face
 import ./foliage
+import ./household { Household }
 import ./key
 import ./kinds { Palette }
 import ./labels
@@ -10,6 +12,16 @@ import ./limbs
 import ./lineup { Figure, Lineup, name_row_height, name_size }
 import ./log { Log }
 import ./scenery
+
+pub type NothingToDraw = no_days(logged: log.Period)
+
+NothingToDraw is Shown {
+  fn text(self) -> LogLine {
+    match self {
+      :no_days(logged) => "there's nothing to draw, since the log only runs from {logged.first_day()} to {logged.last_day()}"
+    }
+  }
+}
 
 // The shrubs come first, or the leaves in front of them could hide a neighbor's stripes.
 fn draw_bodies(edit sheet: Sheet, lineup: Lineup, palette: Palette) {
@@ -35,13 +47,14 @@ fn draw_faces(edit sheet: Sheet, lineup: Lineup) {
 }
 
 // Returns an SVG file. The seed chooses the poses and the wobbles.
-pub fn paint(log: Log, title: Str, seed: u64) -> Text {
-  lineup = Lineup.new(log, seed)
-  palette = Palette.new(log.people.flat_map(person => person.deeds))
+pub fn paint(log: Log, title: Str, seed: u64, choice: days.Choice = days.whole_log) -> Text {
+  period = choice.within(log.period) else fail NothingToDraw.no_days(log.period)
+  lineup = Lineup.new(Household.new(log, period), seed)
+  palette = Palette.new(log.people.flat_map(person => person.deeds_in(period)))
 
   var sheet = Sheet.new(seed)
   foliage.define_pieces(edit sheet)
-  scenery.draw(edit sheet, lineup, title, log.period)
+  scenery.draw(edit sheet, lineup, title, period)
   bottom = key.draw(edit sheet, palette, F64(lineup.width), labels.bottom(lineup))
   for figure in lineup.figures { foliage.draw(edit sheet, lineup, figure, :behind) }
   for seat in 0..lineup.figures.size { limbs.draw(edit sheet, lineup, seat) }
