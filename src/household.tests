@@ -1,5 +1,9 @@
 fn member(deeds: [(log.Second, Str)]) -> Member {
-  person = Person { name: "Al", deeds: deeds.map(((at, job)) => Deed { at, job }) }
+  person = Person {
+    name: "Al",
+    entries: deeds.map(((at, job)) => log.Entry.deed(Deed { at, job })),
+  }
+
   Member.new(person, Period { start: 0, end: 100 })
 }
 

@@ -1,7 +1,10 @@
-import ./log { Deed, Log, Period, Person }
+import ./log { Deed, Entry, Log, Period, Person }
 
 fn person(name: Str, count: Size) -> Person {
-  Person { name, deeds: List.filled_by(count, i => Deed { at: i * i, job: "dishes" }) }
+  Person {
+    name,
+    entries: List.filled_by(count, i => Entry.deed(Deed { at: i * i, job: "dishes" })),
+  }
 }
 
 fn line_up(people: [Person], seed: u64 = 1) -> Lineup {

@@ -19,8 +19,18 @@ pub type Second = Int where -62_167_219_200 <= it <= 253_402_300_800
 // `kind` is empty unless the log gives one.
 pub data Deed { at: Second, job: Text, kind: Text = "" }
 
-// The deeds are in the order of the log's lines.
-pub data Person { name: Text, deeds: List<Deed> }
+// What a line says of someone. `away` and `back` are moves.
+pub type Entry = deed(Deed) | away(Second) | back(Second)
+
+pub fn Entry.at(self) -> Second {
+  match self {
+    :deed(deed) => deed.at
+    :away(at) | :back(at) => at
+  }
+}
+
+// The entries are in the order of the log's lines.
+pub data Person { name: Text, entries: List<Entry> }
 
 // The whole days that a log or a poster covers. `end` is the midnight after the last of them.
 pub data Period { start: Second, end: Second } where start < end
@@ -28,7 +38,9 @@ pub data Period { start: Second, end: Second } where start < end
 pub data Log { people: List<Person>, period: Period }
 
 spec fn covers(period: Period, person: Person) -> Bool {
-  every deed in person.deeds { period.start <= deed.at < period.end }
+  every entry in person.entries {
+    entry is not :deed(_) or period.start <= entry.at() < period.end
+  }
 }
 
 spec fn is_whole_days(period: Period) -> Bool {
@@ -42,6 +54,7 @@ pub type Problem =
   | no_name(line: Int)
   | lines_run_together(line: Int)
   | no_dates
+  | only_moves
 
 Problem is Shown {
   fn text(self) -> LogLine {
@@ -55,6 +68,7 @@ Problem is Shown {
       :lines_run_together(line) =>
         "line {line}: a quote mark joins this line to a later one, which would be lost"
       :no_dates => "there's nothing to draw, since no line has a date"
+      :only_moves => "there's nothing to draw, since only away, back and home lines have dates"
     }
   }
 }
@@ -66,7 +80,11 @@ pub fn Period.last_day(self) -> time.Date { date_of(@end - 1) }
 pub fn Period.has(self, at: Second) -> Bool { @start <= at < @end }
 
 pub fn Person.deeds_in(self, period: Period) -> List<Deed> {
-  @deeds.filter(deed => period.has(deed.at))
+  @entries.filter_map(entry => if entry is :deed(deed) and period.has(deed.at) {
+    deed
+  } else {
+    none
+  })
 }
 
 // Returns the smallest period that has both `period` and the whole day that `at` is in.
@@ -177,6 +195,16 @@ fn guess_separator(text: Str) -> csv.Separator {
 
 pub fn has_header(text: Str) -> Bool { separator_of(text) is not none }
 
+fn entry_of(at: Second, job: Str, kind: Str) -> Entry? {
+  if not kind.is_empty() { return :deed(Deed { at, job, kind }) }
+  if job.is_empty() { return none }
+  match comparable(job) {
+    "away" => :away(at)
+    "back" | "home" => :back(at)
+    else => :deed(Deed { at, job })
+  }
+}
+
 fn read_rows(text: Str) -> Log {
   separator = separator_of(text) else guess_separator(text)
   repaired = repair(text, separator)
@@ -196,7 +224,11 @@ fn read_rows(text: Str) -> Log {
     // Once there's a date, there's a person, and whole days that cover every deed so far.
     invariant if period is some(days) { people.size > 0 and is_whole_days(days) }
     invariant every _, person in people {
-      if period is some(days) { covers(days, person) } else { person.deeds.is_empty() }
+      if period is some(days) {
+        covers(days, person)
+      } else {
+        every entry in person.entries { entry is not :deed(_) }
+      }
     }
 
     check_next_row(edit scout, separator)
@@ -205,21 +237,28 @@ fn read_rows(text: Str) -> Log {
 
     name = tidy(rows.get("who"))
     if name.is_empty() { fail Problem.no_name(rows.line) }
-    edit person = people.get_or_insert(comparable(name), Person { name, deeds: [] })
+    edit person = people.get_or_insert(comparable(name), Person { name, entries: [] })
 
     // A line with no job only says that someone lives here, so it needs no date.
     written = tidy(rows.get("when"))
     job = tidy(rows.get("what"))
     kind = tidy(rows.get("kind"))
-    is_deed = not (job.is_empty() and kind.is_empty())
-    if written.is_empty() and not is_deed { continue }
+    if written.is_empty() and job.is_empty() and kind.is_empty() { continue }
 
     at = parse_time(written) else fail Problem.bad_time(rows.line, written)
-    period = including(period, at)
-    if is_deed { person.deeds.push(Deed { at, job, kind }) }
+    entry = entry_of(at, job, kind)
+
+    // A move doesn't stretch the log's days, so that holidays can be written ahead.
+    if entry is none | some(:deed(_)) { period = including(period, at) }
+    if entry is some(noted) { person.entries.push(noted) }
   }
 
-  Log { people: people.values(), period: period else fail Problem.no_dates }
+  days = period else {
+    has_moves = people.any((_, person) => not person.entries.is_empty())
+    fail if has_moves { Problem.only_moves } else { Problem.no_dates }
+  }
+
+  Log { people: people.values(), period: days }
 }
 
 pub fn parse(text: Str) -> Log {

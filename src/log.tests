@@ -1,7 +1,15 @@
 fn with_header(lines: Str) -> Log { parse("when,who,what\n{lines}") }
 
+fn Entry.word(self) -> Text {
+  match self {
+    :deed(deed) => deed.job
+    :away(_) => "(away)"
+    :back(_) => "(back)"
+  }
+}
+
 fn jobs(log: Log) -> List<Text> {
-  log.people.map(person => "{person.name}: {person.deeds.map(deed => deed.job).join("+")}")
+  log.people.map(person => "{person.name}: {person.entries.map(entry => entry.word()).join("+")}")
 }
 
 expect parse_time("1970-01-02") == 36 * 3600
@@ -14,7 +22,7 @@ expect parse_time(each("", "Tuesday", "2027-02-30", "2027-01-04 25:00", "4/1/202
 test "an offset doesn't move dinner to the next day" {
   log = with_header("2027-01-04T18:30:00-08:00,Mum,cooked\n2027-01-04 20:00,Mum,washing up\n")
   expect "{log.period.first_day()} {log.period.last_day()}" == "2027-01-04 2027-01-04"
-  expect log.people[0].deeds[1].at - log.people[0].deeds[0].at == 90 * 60
+  expect log.people[0].entries[1].at() - log.people[0].entries[0].at() == 90 * 60
 }
 
 const offsets = ["", "Z", "z", "+00:00", "-08:00", "+05:30", "+23:59", "-23:59", "+02", "-0330"]
@@ -68,7 +76,7 @@ test "a pasted heading doesn't lose the kinds" {
   log = parse(
     "when,who,what,kind{each("\u{a0}", "\u{200b}")}\n2027-01-04,Al,cooked the books,admin"
   )
-  expect log.people[0].deeds[0].kind == "admin"
+  expect log.people[0].deeds_in(log.period)[0].kind == "admin"
 }
 
 test "a line with no job adds a person, and its date counts toward the period" {
@@ -76,6 +84,30 @@ test "a line with no job adds a person, and its date counts toward the period" {
   expect jobs(log) == ["Dad: ", "Gran: ", "Mum: bins"]
   expect "{log.period.first_day()} {log.period.last_day()}" == "2027-01-04 2027-01-09"
   expect log.period.end - log.period.start == 6 * seconds_per_day
+}
+
+test "away, back and home are moves, however they're spelled" {
+  log = with_header("""
+    2027-01-04,Al,bins
+    2027-01-04,Al,{each("away", " AWAY ", "a\u{200b}way")}
+    2027-01-04,Al,{each("back", "Back", "home", "HOME\u{a0}")}
+    """)
+  expect jobs(log) == ["Al: bins+(away)+(back)"]
+}
+
+test "they're chores with any other word, or with a kind" {
+  (job, kind) =
+    each(("put toys away", ""), ("back home", ""), ("away!", ""), ("away", "tidying"), ("", "home"))
+  log = parse("when,who,what,kind\n1970-01-01,Al,{job},{kind}")
+  expect log.people[0].entries == [:deed(Deed { at: 43_200, job, kind })]
+}
+
+test "a move needs a time, and doesn't stretch the log's days" {
+  log = with_header("1969-12-31,Al,home\n1970-01-02,Bo,\n1970-01-05T06:00+02:00,Al,away\n")
+  expect log.people[0].entries == [:back(-12 * 3600), :away(102 * 3600)]
+  expect log.period == Period { start: 86_400, end: 2 * 86_400 }
+  expect with_header("2027-01-04,Al,a\n{each("", "soon")},Al,away") fails Problem.bad_time(3, _)
+  expect with_header("2027-01-04,Al,away\n,Bo,") fails Problem.only_moves
 }
 
 test "a line of spaces is skipped" {
@@ -86,7 +118,7 @@ test "a line of spaces is skipped" {
 test "a spreadsheet's export is read" {
   log = parse("\u{feff}Who;Notes;What;Kind;When\r\n\"Mary\nJo\";x;6\" nails; DIY;1970-01-01\r\n")
   deed = Deed { at: 43_200, job: "6\" nails", kind: "DIY" }
-  expect log.people == [Person { name: "Mary Jo", deeds: [deed] }]
+  expect log.people == [Person { name: "Mary Jo", entries: [:deed(deed)] }]
 }
 
 test "punctuation in a cell or a heading isn't taken for the separator" {
@@ -248,7 +280,7 @@ test "every chore goes to whoever did it, however the log is written" (lines: Li
     chores = own.filter(line => line.job != :empty or line.kind != :empty)
     deeds =
       chores.map(line => Deed { at: line.at(), job: line.job.written, kind: line.kind.written })
-    people.push(Person { name: own[0].who.shown, deeds })
+    people.push(Person { name: own[0].who.shown, entries: deeds.map(deed => Entry.deed(deed)) })
   }
 
   days = lines.map(line => line.at().floor_div(86_400)).sorted()
