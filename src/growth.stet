@@ -32,17 +32,19 @@ pub fn idleness(lapses: [Lapse]) -> i128 { lapses.sum(lapse => i128(lapse) * lap
 
 // Chooses one scale for a whole poster, given the `idleness` of everyone and of just the idlest.
 pub fn choose_scale(span: Lapse, everyone: [i128], idlest: [i128]) -> Scale {
-  require span > 0, idlest.all(own => own > 0)  // Each one's lapses fill the span.
+  require span > 0, idlest.all(own => own >= 0)
 
-  // Each of the idlest grows a whole shrub, unless that would give somebody more than two.
+  // Each of the idlest grows a whole shrub, unless that would give somebody more than two. Someone
+  // who spent no time at home grows nothing on any scale.
   claim every own in idlest {
-    own >= result or not (every other in everyone { other <= 2 * own })
+    own == 0 or own >= result or not (every other in everyone { other <= 2 * own })
   }
 
   claim idlest.is_empty() or every other in everyone { other <= 2 * result }
 
   wanted = idlest.min() else return idleness([span])
   leafiest = everyone.max() else panic("the idlest are among everyone")
+  if leafiest == 0 { return idleness([span]) }
   max(wanted, (leafiest + 1) / 2)
 }
 

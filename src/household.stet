@@ -1,7 +1,7 @@
 // Works out each person's record, and where they rank.
 import ./log { Deed, Log, Period, Person }
 
-// A time with no deed in it, in seconds. No log covers more than 10,000 years.
+// The time at home between two deeds, in seconds. No log covers more than 10,000 years.
 pub type Lapse = Int where 0 <= it <= 315_569_520_000
 
 // There's one lapse for each joint: before the first deed, between each two, and after the last.
@@ -9,6 +9,7 @@ pub type Member {
   pub readonly name: Text,
   pub readonly deeds: List<Deed>,
   pub readonly lapses: List<Lapse>,
+  pub readonly seconds_away: Int,
 }
   claim @lapses.size == @deeds.size + 1
 
@@ -19,22 +20,31 @@ pub fn Member.new(person: Person, period: Period) -> Member {
   claim is_permutation(result.deeds, person.deeds_in(period))
   claim every i in 1..result.deeds.size { result.deeds[i - 1].at <= result.deeds[i].at }
 
-  // Each deed is done when the lapse before it ends, and the lapses fill the whole period.
-  claim every i, deed in result.deeds { period.start + result.lapses[..i + 1].sum() == deed.at }
-  claim result.lapses.sum() == period.end - period.start
+  // Every second of the period is either in a lapse or spent away.
+  claim result.lapses.sum() + result.seconds_away == period.end - period.start
 
-  deeds = person.deeds_in(period).sorted_by(deed => deed.at)
-  var lapses = List<Lapse>(), previous = period.start
-  for index, deed in deeds {
-    invariant lapses.size == index and period.start + lapses.sum() == previous
-    invariant every i in 0..index { period.start + lapses[..i + 1].sum() == deeds[i].at }
+  history = person.entries.sorted_by(entry => entry.at())
+  var deeds = List<Deed>(), lapses = List<Lapse>(), lapse = 0, seconds_away = 0
+  var previous = period.start, is_away = history.first() is some(:back(_))
+  for entry in history {
+    if entry.at() >= period.end { break }
 
-    lapses.push(deed.at - previous)
-    previous = deed.at
+    // An earlier entry only says where they are when the period starts.
+    if entry.at() >= period.start {
+      if is_away { seconds_away += entry.at() - previous } else { lapse += entry.at() - previous }
+      previous = entry.at()
+      if entry is :deed(deed) {
+        deeds.push(deed)
+        lapses.push(replace(edit lapse, 0))
+      }
+    }
+
+    is_away = entry is :away(_)
   }
 
-  lapses.push(period.end - previous)
-  Member { name: person.name, deeds, lapses }
+  if is_away { seconds_away += period.end - previous } else { lapse += period.end - previous }
+  lapses.push(lapse)
+  Member { name: person.name, deeds, lapses, seconds_away }
 }
 
 // Everyone in the log, with their records for the poster's days.

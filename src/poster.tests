@@ -239,3 +239,14 @@ test "Dad isn't folded into a box when Gran has all of the foliage" {
   expect end_of(dad[0], 1).y - end_of(dad[51], 2).y > 51 * length_of(dad[0])
   expect groups(svg, "name").map(name => name.title) == ["Gran", "Dad (we think)"]
 }
+
+test "a poster can have no lapse at all" {
+  var text = "when,who,what\n"
+  for name in ["Al", "Al", "Bo"] {
+    text.add(["home", "bins", "away"].map(job => "2027-01-04,{name},{job}\n").join(""))
+  }
+
+  svg = paint(log.parse(text), "Us", 1)
+  expect groups(svg, "foliage").all(clump => clump.source.is_blank())
+  expect groups(svg, "name").map(name => name.title) == ["Al", "Bo (we think)"]
+}
