@@ -19,33 +19,8 @@ data Entry { symbol: Symbol, label: Text, lines: List<Text> }
 
 fn text_width(text: Str) -> F64 { lettering.width_of(text, text_size) }
 
-// Joined consonants count as one character however many there are, so it may not fit on a line.
-fn unbreakable_parts(label: Str, room: F64) -> List<Text> {
-  unicode.graphemes(label).list().flat_map(whole => {
-    if text_width(whole) > room { whole.chars.map(part => "{part}") } else { ["{whole}"] }
-  })
-}
-
-// Breaks at a space if there is one, and otherwise inside the word. It measures whole lines, since
-// one letter that needs a font changes the width of all the others.
-fn wrap(label: Str, room: F64) -> List<Text> {
-  var lines = List<Text>(), line = ""
-  for character in unbreakable_parts(label, room) {
-    while character != " " and not line.is_empty() and text_width(line + character) > room {
-      (full, carried) = line.cut_last(' ')
-      lines.push(full.trim_end())
-      line = carried else ""
-    }
-
-    line.add(character)
-  }
-
-  lines.push(line.trim_end())
-  lines
-}
-
 fn Entry.new(symbol: Symbol, label: Str, room: F64) -> Entry {
-  Entry { symbol, label, lines: wrap(label, room - symbol_width - gap) }
+  Entry { symbol, label, lines: lettering.wrap(label, text_size, room - symbol_width - gap) }
 }
 
 fn Entry.width(self) -> F64 {

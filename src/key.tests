@@ -15,8 +15,6 @@ test "every entry is in one row, in order, and no row is too wide" (jobs: List<T
   expect filled.all(row => row.sum(entry => entry.width()) <= 980)
 }
 
-expect wrap("aa  aa ", text_width("aa")) == ["aa", "aa"]
-
 test "two school projects have different labels" {
   jobs = ["volcanoes", "romans"].map(topic => "helped with the school project on {topic}")
   expect labels_of(jobs.map(job => Deed { at: 0, job }))[..2] == jobs

@@ -62,6 +62,31 @@ pub fn width_of(text: Str, size: F64) -> F64 {
   units * size / baseline
 }
 
+// Joined consonants count as one character however many there are, so it may not fit on a line.
+fn unbreakable_parts(text: Str, size: F64, room: F64) -> List<Text> {
+  unicode.graphemes(text).list().flat_map(whole => {
+    if width_of(whole, size) > room { whole.chars.map(part => "{part}") } else { ["{whole}"] }
+  })
+}
+
+// Breaks at a space if there is one, and otherwise inside the word. It measures whole lines, since
+// one letter that needs a font changes the width of all the others.
+pub fn wrap(text: Str, size: F64, room: F64) -> List<Text> {
+  var lines = List<Text>(), line = ""
+  for character in unbreakable_parts(text, size, room) {
+    while character != " " and not line.is_empty() and width_of(line + character, size) > room {
+      (full, carried) = line.cut_last(' ')
+      lines.push(full.trim_end())
+      line = carried else ""
+    }
+
+    line.add(character)
+  }
+
+  lines.push(line.trim_end())
+  lines
+}
+
 // Writes one line, centered on `at`, which is on its baseline. A line that the alphabet can't spell
 // is left to the viewer's fonts, and fitted to the width that `width_of` promised.
 pub fn write(edit sheet: Sheet, text: Str, at: Point, size: F64, wax: Str) {

@@ -53,3 +53,5 @@ test "writing can be read back, and is centered in the room that was promised" (
     }
   }
 }
+
+expect wrap("aa  aa ", 20, width_of("aa", 20)) == ["aa", "aa"]
