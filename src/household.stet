@@ -47,14 +47,30 @@ pub fn Member.new(person: Person, period: Period) -> Member {
   Member { name: person.name, deeds, lapses, seconds_away }
 }
 
-// Everyone in the log, with their records for the poster's days.
-pub data Household { members: List<Member>, period: Period }
+spec fn is_never_there(record: Member, period: Period) -> Bool {
+  record.deeds.is_empty() and record.seconds_away == period.end - period.start
+}
+
+fn Member.is_absent(self) -> Bool { @deeds.is_empty() and @lapses[0] == 0 }
+
+// The members get an insect, and the absent are only named. Both are in the log's order.
+pub data Household { members: List<Member>, absent: List<Text>, period: Period }
 
 pub fn Household.new(log: Log, period: Period) -> Household {
-  claim result.period == period and result.members.size == log.people.size
-  claim every i, person in log.people { result.members[i] == Member.new(person, period) }
+  spec records = log.people.map(person => Member.new(person, period))
 
-  Household { members: log.people.map(person => Member.new(person, period)), period }
+  claim result.period == period
+  claim result.members == records.filter(record => not is_never_there(record, period))
+  claim result.absent
+    == records.filter(record => is_never_there(record, period)).map(record => record.name)
+  claim result.members.size + result.absent.size == log.people.size
+
+  everyone = log.people.map(person => Member.new(person, period))
+  Household {
+    members: everyone.filter(member => not member.is_absent()),
+    absent: everyone.filter(member => member.is_absent()).map(member => member.name),
+    period,
+  }
 }
 
 pub type Standing = winner | keen | idlest

@@ -103,6 +103,19 @@ test "a record agrees with a count of each second" (lines: List<(Tick, Word)>) {
   expect (al.deeds, al.lapses, al.seconds_away) == (deeds, lapses, seconds_away)
 }
 
+test "one chore or one second at home is enough to take part" {
+  people: List<Person> = [
+    Person { name: "Gone", entries: [did(-5), :away(0), did(100)] },
+    Person { name: "Visitor", entries: [:away(-5), did(50), :away(50)] },
+    Person { name: "Late", entries: [:back(99)] },
+    Person { name: "Blinked", entries: [:back(50), :away(50)] },
+  ]
+  logged = Log { people, period: Period { start: -100, end: 200 } }
+  family = Household.new(logged, Period { start: 0, end: 100 })
+  expect family.members.map(member => member.name) == ["Visitor", "Late"]
+  expect family.absent == ["Gone", "Blinked"]
+}
+
 expect standings([3, 9, 1, 4]) == [:keen, :winner, :idlest, :keen]
 expect standings([9, 0, 9, 0]) == [:winner, :idlest, :winner, :idlest]
 expect standings([2, 2]) == [:winner, :winner]

@@ -11,7 +11,7 @@ const row_height = 60.0
 const line_height = 36.0
 const symbol_width = 58.0
 const gap = 40.0
-const margin = 60.0
+pub const margin = 60.0
 const max_label_characters = 80
 
 type Symbol = segment(Crayon) | leaf

@@ -253,9 +253,9 @@ pub fn Lineup.new(family: Household, seed: u64) -> Lineup {
   widths =
     List.filled_by(members.size, i => column_width(members[i], standings[i], postures[i], scale))
   width = max(widths.sum() + 2 * side_margin, min_poster_width)
-  most = F64(counts.max() else panic("a log has somebody in it"))
+  most = F64(counts.max() else panic("somebody is at home"))
   segment = min(max_segment, max_body / max(most, 1))
-  fewest = F64(counts.min() else panic("a log has somebody in it"))
+  fewest = F64(counts.min() else panic("somebody is at home"))
   guess_height = guess_height_of(has_cover, fewest * segment)
   prove if most <= 1e6 { 0 <= fewest <= most and 9e-4 <= segment <= max_segment }
   prove if most <= 1e6 { guess_height >= 0 }

@@ -247,3 +247,11 @@ test "a flawed line outside the chosen days still stops the poster" with scenari
       == refusal("line 3: expected a time like 2027-01-04 or 2027-01-04 18:30, not 2026-11-31")
   })
 }
+
+test "there's nothing to draw if everyone was away" with scenarios {
+  text = "when,who,what\n2027-01-01,Mum,bins\n2027-01-02,Mum,away\n2027-01-20,Dad,home\n2027-01-21,Dad,bins\n"
+  with_tool(() => {
+    expect run_command("- --week 2027-01-04", input: text)
+      == refusal("there's nothing to draw, since everyone was away")
+  })
+}

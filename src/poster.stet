@@ -1,4 +1,5 @@
 // Paints the poster from back to front. Faces and names come last, so that nothing can cover them.
+import ./absentees
 import ./body
 import ./crayon { Sheet, ink, point }
 import ./days
@@ -13,12 +14,13 @@ import ./lineup { Figure, Lineup, name_row_height, name_size }
 import ./log { Log }
 import ./scenery
 
-pub type NothingToDraw = no_days(logged: log.Period)
+pub type NothingToDraw = no_days(logged: log.Period) | everyone_away
 
 NothingToDraw is Shown {
   fn text(self) -> LogLine {
     match self {
       :no_days(logged) => "there's nothing to draw, since the log only runs from {logged.first_day()} to {logged.last_day()}"
+      :everyone_away => "there's nothing to draw, since everyone was away"
     }
   }
 }
@@ -38,7 +40,7 @@ fn draw_bodies(edit sheet: Sheet, lineup: Lineup, palette: Palette) {
 
 fn draw_faces(edit sheet: Sheet, lineup: Lineup) {
   tallest =
-    lineup.figures.max_by(figure => figure.joints.size) else panic("a log has somebody in it")
+    lineup.figures.max_by(figure => figure.joints.size) else panic("a lineup has somebody in it")
   for seat, figure in lineup.figures {
     sheet.group("face", figure.member.name, (edit inner) => {
       face.draw(edit inner, figure, tallest.face(), seat)
@@ -49,13 +51,16 @@ fn draw_faces(edit sheet: Sheet, lineup: Lineup) {
 // Returns an SVG file. The seed chooses the poses and the wobbles.
 pub fn paint(log: Log, title: Str, seed: u64, choice: days.Choice = days.whole_log) -> Text {
   period = choice.within(log.period) else fail NothingToDraw.no_days(log.period)
-  lineup = Lineup.new(Household.new(log, period), seed)
+  family = Household.new(log, period)
+  if family.members.is_empty() { fail NothingToDraw.everyone_away }
+  lineup = Lineup.new(family, seed)
   palette = Palette.new(log.people.flat_map(person => person.deeds_in(period)))
 
   var sheet = Sheet.new(seed)
   foliage.define_pieces(edit sheet)
   scenery.draw(edit sheet, lineup, title, period)
-  bottom = key.draw(edit sheet, palette, F64(lineup.width), labels.bottom(lineup))
+  key_top = absentees.draw(edit sheet, family.absent, F64(lineup.width), labels.bottom(lineup))
+  bottom = key.draw(edit sheet, palette, F64(lineup.width), key_top)
   for figure in lineup.figures { foliage.draw(edit sheet, lineup, figure, :behind) }
   for seat in 0..lineup.figures.size { limbs.draw(edit sheet, lineup, seat) }
   draw_bodies(edit sheet, lineup, palette)
