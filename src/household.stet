@@ -1,5 +1,5 @@
 // Works out each person's record, and where they rank.
-import ./log { Deed, Log, Period, Person }
+import ./log { Deed, Log, Period, Person, seconds_per_day }
 
 // The time at home between two deeds, in seconds. No log covers more than 10,000 years.
 pub type Lapse = Int where 0 <= it <= 315_569_520_000
@@ -46,6 +46,8 @@ pub fn Member.new(person: Person, period: Period) -> Member {
   lapses.push(lapse)
   Member { name: person.name, deeds, lapses, seconds_away }
 }
+
+pub fn Member.days_away(self) -> Int { @seconds_away / seconds_per_day }
 
 spec fn is_never_there(record: Member, period: Period) -> Bool {
   record.deeds.is_empty() and record.seconds_away == period.end - period.start

@@ -4,6 +4,7 @@ import ./lettering
 import ./lineup { Figure, Lineup, name_row_height, name_size }
 
 const below_ground = 88.0
+const tally_row_height = 32.0
 const arrow_wax = "#e5312b"
 
 fn write_name(edit sheet: Sheet, figure: Figure, first_baseline: F64) {
@@ -25,6 +26,13 @@ fn wobbly_arrow(edit sheet: Sheet, from: Point, to: Point) {
   )
 }
 
+fn tally_rows(figure: Figure) -> List<Text> {
+  var rows: List<Text> = [figure.member.deeds.size.with_noun("chore", "chores")]
+  days = figure.member.days_away()
+  if days > 0 { rows.push("away {days.with_noun("day", "days")}") }
+  rows
+}
+
 // Most names go under their owner's feet. The idlest's is a guess, which hangs over their head.
 pub fn draw(edit sheet: Sheet, lineup: Lineup, figure: Figure) {
   (middle, ground) = (figure.column.middle(), lineup.ground)
@@ -43,16 +51,20 @@ pub fn draw(edit sheet: Sheet, lineup: Lineup, figure: Figure) {
     tally_baseline += rows_height - 12
   }
 
-  tally = figure.member.deeds.size.with_noun("chore", "chores")
-  lettering.write(edit sheet, tally, point(middle, tally_baseline), 20, "#5d524c")
+  for index, row in tally_rows(figure) {
+    at = point(middle, tally_baseline + F64(index) * tally_row_height)
+    lettering.write(edit sheet, row, at, 20, "#5d524c")
+  }
 }
 
 // Returns the y where the lowest label ends.
 pub fn bottom(lineup: Lineup) -> F64 {
-  var rows = 0
+  var height = 0.0
   for figure in lineup.figures {
-    if figure.standing is not :idlest { rows = max(rows, figure.name_rows.size) }
+    name_rows = if figure.standing is :idlest { 0 } else { figure.name_rows.size }
+    extra_rows = tally_rows(figure).size - 1
+    height = max(height, F64(name_rows) * name_row_height + F64(extra_rows) * tally_row_height)
   }
 
-  lineup.ground + below_ground + F64(rows) * name_row_height + 22
+  lineup.ground + below_ground + height + 22
 }

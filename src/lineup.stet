@@ -166,10 +166,11 @@ fn name_rows(name: Str, standing: Standing) -> List<Text> {
   rows
 }
 
-// A column widens for a long name, and for the foliage of a long lapse.
+// A column widens for a long name, for a suitcase, and for the foliage of a long lapse.
 fn column_width(member: Member, standing: Standing, posture: Posture, scale: growth.Scale) -> Size {
   longest_lapse = member.lapses.max() else panic("everyone has a lapse")
   var width = max(200, 1.6 * growth.radius(growth.grow(longest_lapse, scale).pieces))
+  if member.days_away() > 0 { width = max(width, 300) }
   if standing is :idlest { width = max(width, 340) }
 
   // The label over an upright head is as high as a neighbor's prize and foliage.

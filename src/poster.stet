@@ -13,6 +13,7 @@ import ./limbs
 import ./lineup { Figure, Lineup, name_row_height, name_size }
 import ./log { Log }
 import ./scenery
+import ./suitcase
 
 pub type NothingToDraw = no_days(logged: log.Period) | everyone_away
 
@@ -64,6 +65,7 @@ pub fn paint(log: Log, title: Str, seed: u64, choice: days.Choice = days.whole_l
   for figure in lineup.figures { foliage.draw(edit sheet, lineup, figure, :behind) }
   for seat in 0..lineup.figures.size { limbs.draw(edit sheet, lineup, seat) }
   draw_bodies(edit sheet, lineup, palette)
+  for figure in lineup.figures { suitcase.draw(edit sheet, figure, lineup.ground) }
   for figure in lineup.figures { face.draw_antennae(edit sheet, figure) }
   draw_faces(edit sheet, lineup)
   for figure in lineup.figures {
