@@ -32,44 +32,89 @@ fn minute_of(habit: Habit, chore: Int, chores: Int) -> Int {
   }
 }
 
+// How someone spends the gaps before, between and after their chores.
+pub type Travel = homebody | commuter | newcomer | leaver | visitor
+
 // `minutes` says when each chore was done, oldest first.
-pub data Sitter { name: Text, minutes: List<Int> }
+pub data Sitter { name: Text, minutes: List<Int>, travel: Travel }
+
+// The time from one chore to the next, which begins with `away` minutes away from home.
+data Gap { start: Int, length: Int, away: Int }
+
+fn Sitter.gaps(self) -> List<Gap> {
+  times = [0] + @minutes + [month]
+  List.filled_by(times.size - 1, i => {
+    length = times[i + 1] - times[i]
+    away = match @travel {
+      :homebody => 0
+      :commuter => length / 4
+      :newcomer => if i == 0 { length * 4 / 5 } else { 0 }
+      :leaver => if i == @minutes.size { length } else { 0 }
+      :visitor => length
+    }
+
+    Gap { start: times[i], length, away }
+  })
+}
 
 pub fn Sitter.chores(self) -> Int { @minutes.size }
 
-// Returns the minutes before, between and after the chores.
-pub fn Sitter.lapses(self) -> List<Int> {
-  times = [0] + @minutes + [month]
-  List.filled_by(times.size - 1, i => times[i + 1] - times[i])
-}
+// Returns the minutes at home before, between and after the chores.
+pub fn Sitter.lapses(self) -> List<Int> { @gaps().map(gap => gap.length - gap.away) }
+
+pub fn Sitter.days_away(self) -> Int { @gaps().sum(gap => gap.away) / 1440 }
+
+fn Sitter.is_absent(self) -> Bool { @chores() == 0 and @days_away() == 28 }
 
 fn Sitter.idleness(self) -> Int { @lapses().sum(lapse => lapse * lapse) }
 
-pub data Portrait { sitters: List<Sitter>, svg: Text }
+// `absent` has the names of those who are in the log, but aren't among the sitters.
+pub data Portrait { sitters: List<Sitter>, absent: List<Text>, svg: Text }
+
+fn log_line(minute: Int, name: Str, job: Str) -> Text {
+  clock = "{(minute / 60 % 24).zero_pad(2)}:{(minute % 60).zero_pad(2)}"
+  "2027-02-{(1 + minute / 1440).zero_pad(2)} {clock},{name},{job}\n"
+}
 
 fn log_text(sitters: [Sitter]) -> Text {
   var text = "when,who,what\n"
   for sitter in sitters {
     text.add("2027-02-01,{sitter.name},\n2027-02-28,{sitter.name},\n")
-    for minute in reverse sitter.minutes {
-      clock = "{(minute / 60 % 24).zero_pad(2)}:{(minute % 60).zero_pad(2)}"
-      text.add("2027-02-{(1 + minute / 1440).zero_pad(2)} {clock},{sitter.name},dishes\n")
+    for minute in reverse sitter.minutes { text.add(log_line(minute, sitter.name, "dishes")) }
+    for gap in sitter.gaps() {
+      if gap.away > 0 { text.add(log_line(gap.start, sitter.name, "away")) }
+      if 0 < gap.away < gap.length {
+        text.add(log_line(gap.start + gap.away, sitter.name, "back"))
+      }
     }
   }
 
   text
 }
 
-fn paint(people: [(Int, Habit)], first_name: Int, seed: u64) -> Portrait {
-  sitters = List.filled_by(people.size, i => {
-    (chores, habit) = people[i]
+fn paint_travelers(people: [(Int, Habit, Travel)], first_name: Int, seed: u64) -> Portrait {
+  everyone = List.filled_by(people.size, i => {
+    (chores, habit, travel) = people[i]
     Sitter {
       name: names[(first_name + i) % names.size],
       minutes: List.filled_by(chores, chore => minute_of(habit, chore, chores)),
+      travel,
     }
   })
 
-  Portrait { sitters, svg: poster.paint(log.parse(log_text(sitters)), "Us", seed) }
+  Portrait {
+    sitters: everyone.filter(person => not person.is_absent()),
+    absent: everyone.filter(person => person.is_absent()).map(person => person.name),
+    svg: poster.paint(log.parse(log_text(everyone)), "Us", seed),
+  }
+}
+
+fn paint(people: [(Int, Habit)], first_name: Int, seed: u64) -> Portrait {
+  paint_travelers(
+    people.map(((chores, habit)) => (chores, habit, Travel.homebody)),
+    first_name,
+    seed,
+  )
 }
 
 pub type Chores = Int where 0 <= it <= 24
@@ -80,6 +125,21 @@ pub data Family { people: People, first_name: u8, seed: u64 }
 
 pub fn Family.portrait(self) -> Portrait {
   paint(@people.map(((chores, habit)) => (Int(chores), habit)), @first_name, @seed)
+}
+
+type Travelers = List<(Chores, Habit, Travel)> where 1 <= it.size <= 6
+
+// The same, with trips.
+pub data TravelingFamily { people: Travelers, first_name: u8, seed: u64 }
+
+// If everyone would be absent, a newcomer joins them, so that there's something to draw.
+pub fn TravelingFamily.portrait(self) -> Portrait {
+  var people = @people.map(((chores, habit, travel)) => (Int(chores), habit, travel))
+  if people.all(person => person is (0, _, :leaver | :visitor)) {
+    people.push((0, :steady, :newcomer))
+  }
+
+  paint_travelers(people, @first_name, @seed)
 }
 
 pub fn steady_portrait(counts: [Int], seed: u64) -> Portrait {
@@ -122,9 +182,20 @@ const lopsided: List<List<(Int, Habit)>> = [
   [(9, :steady), (8, :steady), (8, :early), (8, :holiday), (8, :steady)],
 ]
 
+// In these, time away leaves someone with little foliage, or none.
+const well_traveled: List<List<(Int, Habit, Travel)>> = [
+  [(0, :steady, :newcomer)],
+  [(2, :steady, :visitor), (1, :steady, :visitor)],
+  [(0, :steady, :homebody), (0, :steady, :newcomer), (0, :steady, :leaver)],
+  [(1, :early, :homebody), (0, :steady, :homebody), (0, :steady, :newcomer)],
+  [(9, :steady, :leaver), (4, :steady, :commuter), (0, :steady, :visitor)],
+  [(200, :steady, :commuter), (100, :holiday, :visitor), (90, :early, :commuter)],
+]
+
 // The test that calls this is run for each awkward household, with each habit, and for each
-// lopsided one.
+// lopsided or well-traveled one.
 pub fn each_awkward_portrait() -> Portrait {
+  if each(false, true) { return paint_travelers(each(well_traveled), 2, 0) }
   if each(false, true) { return paint(each(lopsided), 2, 0) }
   (counts, habit) = (each(awkward_counts), each(Habit.all))
   paint(counts.map(count => (count, habit)), 2 * Int(habit), u64(Int(habit)))
@@ -142,7 +213,7 @@ pub fn Portrait.did_least(self, sitter: Sitter) -> Bool {
 // idlest is short of one. So half a shrub is a quarter of the leafiest's.
 pub fn Portrait.is_shrub(self, sitter: Sitter) -> Bool {
   @did_least(sitter) and @sitters.filter(other => @did_least(other)).all(idler => {
-    @sitters.all(other => 4 * idler.idleness() >= other.idleness())
+    idler.idleness() > 0 and @sitters.all(other => 4 * idler.idleness() >= other.idleness())
   })
 }
 

@@ -1,5 +1,5 @@
 // These tests look for the leaves and bark in the finished SVG.
-import ./families { Family, Portrait, Sitter, each_awkward_portrait }
+import ./families { Family, Portrait, Sitter, TravelingFamily, each_awkward_portrait }
 import ./log
 import ./picture { Mark, Stamp, box_around, definitions, groups, page_of }
 import ./poster
@@ -202,3 +202,10 @@ test "no leaf is in front of anyone's stripes but a shrub's" (family: Family) {
 }
 
 test "nor in awkward households" { check_layers(each_awkward_portrait()) }
+
+test "time away grows no foliage, and the rest is in its place" (family: TravelingFamily) {
+  portrait = family.portrait()
+  check_amounts(portrait)
+  check_places(portrait)
+  check_postures(portrait)
+}

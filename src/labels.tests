@@ -1,5 +1,5 @@
 // These tests read the names and the tallies from the strokes in the finished SVG.
-import ./families { Family, Portrait, Sitter, each_awkward_portrait }
+import ./families { Family, Portrait, Sitter, TravelingFamily, each_awkward_portrait }
 import ./handwriting { Line, read_lines }
 import ./picture { Mark, extent, groups, page_of }
 
@@ -21,7 +21,13 @@ fn check_words(portrait: Portrait, sitter: Sitter, label: Label) {
   expect label.name.map(line => line.text).join(" ") == sitter.name + guess
 
   noun = if sitter.chores() == 1 { "chore" } else { "chores" }
-  expect label.tally.map(line => line.text) == ["{sitter.chores()} {noun}"]
+  trip: List<Text> = match sitter.days_away() {
+    0 => []
+    1 => ["away 1 day"]
+    days => ["away {days} days"]
+  }
+
+  expect label.tally.map(line => line.text) == ["{sitter.chores()} {noun}"] + trip
 }
 
 // A label reads from top to bottom, in line with its owner's tail. Only a guess is over the head.
@@ -36,6 +42,7 @@ fn check_place(portrait: Portrait, sitter: Sitter, label: Label) {
   }
 
   expect label.tally[0].box.top > max(tail.y, label.name[label.name.size - 1].box.bottom)
+  if label.tally is [chores, trip] { expect trip.box.top > chores.box.bottom }
   if portrait.did_least(sitter) {
     expect label.name[0].box.top > lineup.title_height
     shaft = label.arrow[0].points
@@ -52,8 +59,9 @@ fn check_place(portrait: Portrait, sitter: Sitter, label: Label) {
 
 fn check_labels(portrait: Portrait) {
   // These are what a label has to keep clear of.
-  var taken =
-    (groups(portrait.svg, "face") + groups(portrait.svg, "key")).map(group => extent(group.marks()))
+  var taken = ["face", "key", "suitcase", "absent"]
+    .flat_map(class => groups(portrait.svg, class))
+    .map(group => extent(group.marks()))
   prizes = groups(portrait.svg, "prize").map(group => extent(group.marks()))
 
   for sitter in portrait.sitters {
@@ -77,3 +85,12 @@ test "each name and tally reads right, is with its owner, and has room to itself
 }
 
 test "so do the labels of awkward households" { check_labels(each_awkward_portrait()) }
+
+test "so do those of travelers, and the absent are named once" (family: TravelingFamily) {
+  portrait = family.portrait()
+  check_labels(portrait)
+  expect groups(portrait.svg, "name").size == portrait.sitters.size
+  expect groups(portrait.svg, "absent")
+      .flat_map(list => list.title.trim_prefix("Away: ").split_text(", ").map(name => "{name}"))
+    == portrait.absent
+}

@@ -1,4 +1,5 @@
 // These tests read the finished SVG, and compare it with the log's own lines.
+import time
 import unicode
 import ./handwriting { read_lines }
 import ./picture { Group, between, groups, marks_in, page_of }
@@ -249,4 +250,38 @@ test "a poster can have no lapse at all" {
   svg = paint(log.parse(text), "Us", 1)
   expect groups(svg, "foliage").all(clump => clump.source.is_blank())
   expect groups(svg, "name").map(name => name.title) == ["Al", "Bo (we think)"]
+}
+
+// Returns the title of each segment on the poster for these days.
+fn segments_on(text: Str, choice: days.Choice) -> List<Text> {
+  svg = paint(log.parse(text), "Us", 1, choice) catch :everyone_away { return [] }
+  groups(svg, "segment").map(segment => segment.title)
+}
+
+fn february(day: Int) -> time.Date { time.Date { year: 2027, month: 2, day } }
+
+table Clock | written: Str {
+  first     | "00:00"
+  noon      | "12:00"
+  last      | "23:59:59"
+}
+
+type Word = bins | away | back
+type Cut = Int where 1 <= it <= 27
+
+test "however the days are split among posters, each chore is on just one" (
+  lines: List<(Day, Clock, Who, Word)>,
+  cut: Cut,
+) {
+  var text = "when,who,what\n{date(1)},Mum,\n{date(28)},Mum,\n", chores = List<Text>()
+  for (day, clock, who, word) in lines {
+    text.add("{date(day)} {clock.written},{who.spelled},{word.name}\n")
+    if word is :bins { chores.push("{who.spelled}, {date(day)}: bins") }
+  }
+
+  halves: List<days.Choice> = [:between(none, february(cut)), :between(february(cut + 1), none)]
+  weeks = [1, 10, 21, 22].map(day => days.Choice.week(:holding(february(day))))
+  for split in [halves, weeks] {
+    expect split.flat_map(choice => segments_on(text, choice)).sorted() == chores.sorted()
+  }
 }

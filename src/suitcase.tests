@@ -1,6 +1,7 @@
 // These tests look for the suitcases in the finished SVG.
+import ./families { Portrait, TravelingFamily, each_awkward_portrait }
 import ./log
-import ./picture { groups }
+import ./picture { extent, groups, page_of }
 import ./poster
 
 test "a suitcase takes 24 hours away, in one trip or several" {
@@ -15,3 +16,37 @@ test "a suitcase takes 24 hours away, in one trip or several" {
     """
   expect groups(poster.paint(log.parse(text), "Us", 1), "suitcase").size == suitcases
 }
+
+fn check_suitcases(portrait: Portrait) {
+  var taken = ["face", "segment", "key", "absent"]
+    .flat_map(class => groups(portrait.svg, class))
+    .map(group => extent(group.marks()))
+  taken.append(groups(portrait.svg, "name").flat_map(name => name.marks()).map(mark => mark.box()))
+
+  tail_of = portrait.sitters.map(
+    sitter => (portrait.joints(sitter).first() else portrait.head(sitter).center()).x
+  )
+  for index, sitter in portrait.sitters {
+    found = portrait.parts(sitter, "suitcase")
+    expect found.size == min(sitter.days_away(), 1)
+    for suitcase in found {
+      box = extent(suitcase.marks())
+      expect box.width() > 60 and box.top < portrait.ground() < box.bottom
+      expect page_of(portrait.svg).contains(box) and not taken.any(other => other.overlaps(box))
+      expect (box.center().x - tail_of[index]).abs() < 135
+      expect tail_of.find_min_by(x => (box.center().x - x).abs()) == index
+      taken.push(box)
+    }
+  }
+
+  (_, later) = portrait.svg.cut_text("<g class=\"suitcase\">")
+  expect groups(later else "", "foliage").is_empty()
+}
+
+test "a suitcase is at its owner's feet, in front of the leaves, and hides nothing else" (
+  family: TravelingFamily,
+) {
+  check_suitcases(family.portrait())
+}
+
+test "so it is in awkward households" { check_suitcases(each_awkward_portrait()) }
