@@ -44,8 +44,8 @@ pub fn choose_scale(span: Lapse, everyone: [i128], idlest: [i128]) -> Scale {
 
   wanted = idlest.min() else return idleness([span])
   leafiest = everyone.max() else panic("the idlest are among everyone")
-  if leafiest == 0 { return idleness([span]) }
-  max(wanted, (leafiest + 1) / 2)
+  scale = max(wanted, (leafiest + 1) / 2)
+  if scale == 0 { 1 } else { scale }  // If nobody has a lapse, any scale will do.
 }
 
 // Whether each of the idlest grows at least half a shrub's worth, counting their buds.

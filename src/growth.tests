@@ -29,5 +29,5 @@ test "a household that's always busy has a shrub too, though some of it is buds"
 
 expect choose_scale(10, [20, 100], []) == 100
 expect choose_scale(10, [20, 0], [0]) == 10
-expect choose_scale(10, [0, 0], [0]) == 100
+expect not gives_cover(choose_scale(10, [0, 0], [0]), [0])
 expect gives_cover(100, [50, 200]) and not gives_cover(100, [49, 200])

@@ -1,5 +1,6 @@
 // Works out each person's record, and where they rank.
-import ./log { Deed, Log, Period, Person, seconds_per_day }
+import ./log { Deed, Entry, Log, Period, Person, seconds_per_day }
+import ./whereabouts { is_away_after, stays_put, time_at_home }
 
 // The time at home between two deeds, in seconds. No log covers more than 10,000 years.
 pub type Lapse = Int where 0 <= it <= 315_569_520_000
@@ -13,6 +14,38 @@ pub type Member {
 }
   claim @lapses.size == @deeds.size + 1
 
+// Ties keep the log's order.
+fn history_of(person: Person) -> List<Entry> {
+  claim is_permutation(result, person.entries) and whereabouts.is_in_order(result)
+
+  person.entries.sorted_by(entry => entry.at())
+}
+
+proof fn copies_of_a_deed(entries: [Entry], period: Period, deed: Deed) {
+  claim entries.filter_map(entry => entry.deed_in(period)).count_of(deed)
+    == if period.has(deed.at) { entries.count_of(Entry.deed(deed)) } else { 0 }
+
+  if entries.size > 0 { copies_of_a_deed(entries[..entries.size - 1], period, deed) }
+}
+
+proof fn order_loses_no_deed(these: [Entry], those: [Entry], period: Period) {
+  require is_permutation(these, those)
+
+  claim is_permutation(
+    these.filter_map(entry => entry.deed_in(period)),
+    those.filter_map(entry => entry.deed_in(period)),
+  )
+
+  prove every deed: Deed {
+    these.filter_map(entry => entry.deed_in(period)).count_of(deed)
+      == those.filter_map(entry => entry.deed_in(period)).count_of(deed)
+  } by {
+    copies_of_a_deed(these, period, deed)
+    copies_of_a_deed(those, period, deed)
+    permutation_count_of(these, those, Entry.deed(deed))
+  }
+}
+
 pub fn Member.new(person: Person, period: Period) -> Member {
   claim result.name == person.name
 
@@ -20,17 +53,41 @@ pub fn Member.new(person: Person, period: Period) -> Member {
   claim is_permutation(result.deeds, person.deeds_in(period))
   claim every i in 1..result.deeds.size { result.deeds[i - 1].at <= result.deeds[i].at }
 
+  // The lapses are the time at home before, between and after the deeds.
+  claim every i, deed in result.deeds {
+    result.lapses[..i + 1].sum() == time_at_home(history_of(person), period.start, deed.at)
+  }
+
+  claim result.lapses.sum() == time_at_home(history_of(person), period.start, period.end)
+
   // Every second of the period is either in a lapse or spent away.
   claim result.lapses.sum() + result.seconds_away == period.end - period.start
 
-  history = person.entries.sorted_by(entry => entry.at())
+  history = history_of(person)
   var deeds = List<Deed>(), lapses = List<Lapse>(), lapse = 0, seconds_away = 0
   var previous = period.start, is_away = history.first() is some(:back(_))
-  for entry in history {
+  spec var done = 0
+  for index, entry in history {
+    invariant done == index and is_away == is_away_after(history, index)
+    invariant period.start <= previous < period.end
+    invariant index == 0 or history[index - 1].at() <= previous
+    invariant previous == period.start or (index > 0 and history[index - 1].at() == previous)
+    invariant lapses.size == deeds.size
+    invariant lapses.sum() + lapse == time_at_home(history, period.start, previous)
+    invariant lapses.sum() + lapse + seconds_away == previous - period.start
+    invariant every i, deed in deeds {
+      lapses[..i + 1].sum() == time_at_home(history, period.start, deed.at)
+    }
+
+    invariant every deed in deeds { deed.at <= previous }
+    invariant every i in 1..deeds.size { deeds[i - 1].at <= deeds[i].at }
+    invariant deeds == history[..index].filter_map(earlier => earlier.deed_in(period))
+
     if entry.at() >= period.end { break }
 
     // An earlier entry only says where they are when the period starts.
     if entry.at() >= period.start {
+      proof stays_put(history, index, period.start, previous, entry.at())
       if is_away { seconds_away += entry.at() - previous } else { lapse += entry.at() - previous }
       previous = entry.at()
       if entry is :deed(deed) {
@@ -40,8 +97,16 @@ pub fn Member.new(person: Person, period: Period) -> Member {
     }
 
     is_away = entry is :away(_)
+    spec done += 1
   }
 
+  prove deeds == history.filter_map(entry => entry.deed_in(period)) by {
+    prove history == history[..done] + history[done..]
+    prove history[done..].filter_map(entry => entry.deed_in(period)).size == 0
+  }
+
+  proof order_loses_no_deed(history, person.entries, period)
+  proof stays_put(history, done, period.start, previous, period.end)
   if is_away { seconds_away += period.end - previous } else { lapse += period.end - previous }
   lapses.push(lapse)
   Member { name: person.name, deeds, lapses, seconds_away }
@@ -49,28 +114,38 @@ pub fn Member.new(person: Person, period: Period) -> Member {
 
 pub fn Member.days_away(self) -> Int { @seconds_away / seconds_per_day }
 
-spec fn is_never_there(record: Member, period: Period) -> Bool {
-  record.deeds.is_empty() and record.seconds_away == period.end - period.start
+fn Member.is_absent(self, period: Period) -> Bool {
+  @deeds.is_empty() and @seconds_away == period.end - period.start
 }
-
-fn Member.is_absent(self) -> Bool { @deeds.is_empty() and @lapses[0] == 0 }
 
 // The members get an insect, and the absent are only named. Both are in the log's order.
 pub data Household { members: List<Member>, absent: List<Text>, period: Period }
 
-pub fn Household.new(log: Log, period: Period) -> Household {
-  spec records = log.people.map(person => Member.new(person, period))
+fn records(log: Log, period: Period) -> List<Member> {
+  claim result.size == log.people.size
+  claim every i, person in log.people { result[i] == Member.new(person, period) }
 
+  log.people.map(person => Member.new(person, period))
+}
+
+pub fn Household.new(log: Log, period: Period) -> Household {
   claim result.period == period
-  claim result.members == records.filter(record => not is_never_there(record, period))
+  claim result.members == records(log, period).filter(record => not record.is_absent(period))
   claim result.absent
-    == records.filter(record => is_never_there(record, period)).map(record => record.name)
+    == records(log, period).filter(record => record.is_absent(period)).map(record => record.name)
+
+  // Nobody is left out, or is there twice.
   claim result.members.size + result.absent.size == log.people.size
 
-  everyone = log.people.map(person => Member.new(person, period))
+  everyone = records(log, period)
+  proof permutation_partition(
+    everyone,
+    record => not record.is_absent(period),
+    record => record.is_absent(period),
+  )
   Household {
-    members: everyone.filter(member => not member.is_absent()),
-    absent: everyone.filter(member => member.is_absent()).map(member => member.name),
+    members: everyone.filter(record => not record.is_absent(period)),
+    absent: everyone.filter(record => record.is_absent(period)).map(record => record.name),
     period,
   }
 }

@@ -79,12 +79,16 @@ pub fn Period.first_day(self) -> time.Date { date_of(@start) }
 pub fn Period.last_day(self) -> time.Date { date_of(@end - 1) }
 pub fn Period.has(self, at: Second) -> Bool { @start <= at < @end }
 
+pub fn Entry.deed_in(self, period: Period) -> Deed? {
+  if self is :deed(deed) and period.has(deed.at) { deed } else { none }
+}
+
 pub fn Person.deeds_in(self, period: Period) -> List<Deed> {
-  @entries.filter_map(entry => if entry is :deed(deed) and period.has(deed.at) {
-    deed
-  } else {
-    none
-  })
+  claim every deed: Deed {
+    result.has(deed) == (@entries.has(:deed(deed)) and period.start <= deed.at < period.end)
+  }
+
+  @entries.filter_map(entry => entry.deed_in(period))
 }
 
 // Returns the smallest period that has both `period` and the whole day that `at` is in.
