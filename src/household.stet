@@ -40,9 +40,9 @@ proof fn order_loses_no_deed(these: [Entry], those: [Entry], period: Period) {
     these.filter_map(entry => entry.deed_in(period)).count_of(deed)
       == those.filter_map(entry => entry.deed_in(period)).count_of(deed)
   } by {
+    // Each side has as many copies of a deed as its entries do.
     copies_of_a_deed(these, period, deed)
     copies_of_a_deed(those, period, deed)
-    permutation_count_of(these, those, Entry.deed(deed))
   }
 }
 

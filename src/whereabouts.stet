@@ -48,8 +48,5 @@ pub proof fn stays_put(history: [Entry], done: Int, start: Int, since: Int, unti
 
   decreases until - since
 
-  if since < until {
-    prove is_away_at(history, until - 1) == is_away_after(history, done)
-    stays_put(history, done, start, since, until - 1)
-  }
+  if since < until { stays_put(history, done, start, since, until - 1) }
 }
