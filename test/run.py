@@ -42,3 +42,16 @@ rows = [(when, name, name) for name in names for when in ["0000-01-01", "9999-12
 svg = poster(rows, "--title", "</title>\x01")
 assert sorted(titles(svg, "face")) == sorted(names)
 assert not list(svg.iter(SVG + "script"))
+
+# In a long running log, Al is away for the last third of each day, and hundreds have moved out.
+rows = [(hour(n), "Mum", "dishes") for n in range(50_000)]
+rows += [(hour(n), "Al", "away" if n % 24 == 16 else "home") for n in range(0, 50_000, 8)]
+gone = names + [f"Cousin {n}" for n in range(300)]
+rows += [("2019-12-31", name, "away") for name in gone]
+for options, chores in [([], 50_000), (["--week", "2023-06-07"], 168), (["--month", "2024-02"], 696)]:
+    svg = poster(rows, *options)
+    assert len(titles(svg, "segment")) == chores
+    assert sorted(titles(svg, "name")) == ["Al (we think)", "Mum"]
+    assert titles(svg, "suitcase") == ["Al"]
+    assert titles(svg, "absent") == ["Away: " + ", ".join(gone)]
+    assert not list(svg.iter(SVG + "script"))

@@ -25,6 +25,7 @@ log = "when,who,what\n2027-01-01,Dad,\n" + "".join(
     for name, count in CHORES.items()
     for n in range(count)
 )
+log += "2027-01-20,Søren,away\n2027-01-20,Dad,away\n2026-12-01,Gran,away\n"
 tree.register_namespace("", SVG[1:-1])
 
 
@@ -85,8 +86,10 @@ onload = () => {{ document.body.textContent = JSON.stringify(answer()); }};
 # Each part has to cover this many square units, and this share of them has to look different for
 # its being there. Foliage is meant to be partly behind a body.
 LEAST = {"face": (4000, 0.6), "name": (1200, 0.6), "segment": (4000, 0.8), "foliage": (3000, 0.4), "prize": (3000, 0.6)}
+LEAST |= {"suitcase": (3000, 0.6), "absent": (1200, 0.6)}
 wanted = [(kind, name) for kind in ["face", "name", "foliage"] for name in CHORES if (kind, name) != ("foliage", "Mum")]
 wanted += [("segment", name) for name, count in CHORES.items() if count > 0] + [("prize", "Mum")]
+wanted += [("suitcase", "Søren"), ("suitcase", "Dad"), ("absent", "Away: Gran")]
 
 images = [image("poster", poster)] + [image(kind, without(kind)) for kind in LEAST]
 images += [image(f"{kind} {name}", alone(kind, name)) for kind, name in wanted]
