@@ -21,13 +21,6 @@ fn history_of(person: Person) -> List<Entry> {
   person.entries.sorted_by(entry => entry.at())
 }
 
-proof fn copies_of_a_deed(entries: [Entry], period: Period, deed: Deed) {
-  claim entries.filter_map(entry => entry.deed_in(period)).count_of(deed)
-    == if period.has(deed.at) { entries.count_of(Entry.deed(deed)) } else { 0 }
-
-  if entries.size > 0 { copies_of_a_deed(entries[..entries.size - 1], period, deed) }
-}
-
 proof fn order_loses_no_deed(these: [Entry], those: [Entry], period: Period) {
   require is_permutation(these, those)
 
@@ -41,8 +34,8 @@ proof fn order_loses_no_deed(these: [Entry], those: [Entry], period: Period) {
       == those.filter_map(entry => entry.deed_in(period)).count_of(deed)
   } by {
     // Each side has as many copies of a deed as its entries do.
-    copies_of_a_deed(these, period, deed)
-    copies_of_a_deed(those, period, deed)
+    log.copies_of_a_deed(these, period, deed)
+    log.copies_of_a_deed(those, period, deed)
   }
 }
 

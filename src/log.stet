@@ -83,9 +83,20 @@ pub fn Entry.deed_in(self, period: Period) -> Deed? {
   if self is :deed(deed) and period.has(deed.at) { deed } else { none }
 }
 
+pub proof fn copies_of_a_deed(entries: [Entry], period: Period, deed: Deed) {
+  claim entries.filter_map(entry => entry.deed_in(period)).count_of(deed)
+    == if period.has(deed.at) { entries.count_of(Entry.deed(deed)) } else { 0 }
+
+  if entries.size > 0 { copies_of_a_deed(entries[..entries.size - 1], period, deed) }
+}
+
 pub fn Person.deeds_in(self, period: Period) -> List<Deed> {
+  // Two identical lines are two deeds.
   claim every deed: Deed {
-    result.has(deed) == (@entries.has(:deed(deed)) and period.start <= deed.at < period.end)
+    result.count_of(deed)
+      == if period.start <= deed.at < period.end { @entries.count_of(Entry.deed(deed)) } else { 0 }
+  } by {
+    copies_of_a_deed(@entries, period, deed)
   }
 
   @entries.filter_map(entry => entry.deed_in(period))
