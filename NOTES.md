@@ -69,7 +69,7 @@
 - There are 14 crayons for kinds. Beyond that, the rarest unrecognized kinds are gray "odd jobs".
   A kind that's too wide for the key goes on several lines.
 - Names are hand-lettered in the Latin alphabet, with the common accents. A line with any other
-  character uses the viewer's fonts.
+  character uses the viewer's fonts. After "Away:", only that name does.
 - Black segments, which are the bins', have a pale outline, so that a run of them can be counted.
 - Standard output and error count as devices even when they're sent to a file. So `-o /dev/stdout
   >> page.html` adds the poster to that file, unless it starts like a log.

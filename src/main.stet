@@ -17,6 +17,7 @@ claim before io.save_or_print(_, _) { log.parse returned _ and not io.save_or_pr
 // Draws a chore log as a crayon portrait of stick insects, in SVG.
 //
 // LOG is CSV with the columns when,who,what. A line such as ",Dad," adds someone who did nothing.
+// A job that's just away, back or home says when someone left or returned.
 data Options {
   log: cli.FileOrDash,         // the chore log, or - for standard input
   out: cli.File?,              // save the poster here, and don't print it
