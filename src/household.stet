@@ -127,6 +127,11 @@ pub fn Household.new(log: Log, period: Period) -> Household {
   claim result.absent
     == records(log, period).filter(record => record.is_absent(period)).map(record => record.name)
 
+  // One deed or one second at home earns an insect, and nothing else does.
+  claim every record in records(log, period) {
+    record.is_absent(period) == (record.deeds.size == 0 and record.lapses.sum() == 0)
+  }
+
   // Nobody is left out, or is there twice.
   claim result.members.size + result.absent.size == log.people.size
 
