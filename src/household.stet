@@ -111,6 +111,13 @@ fn Member.is_absent(self, period: Period) -> Bool {
   @deeds.is_empty() and @seconds_away == period.end - period.start
 }
 
+// One deed or one second at home earns an insect, and nothing else does.
+pub proof fn only_the_absent_go_undrawn(person: Person, period: Period) {
+  claim Member.new(person, period).is_absent(period)
+    == (person.deeds_in(period).size == 0
+      and time_at_home(history_of(person), period.start, period.end) == 0)
+}
+
 // The members get an insect, and the absent are only named. Both are in the log's order.
 pub data Household { members: List<Member>, absent: List<Text>, period: Period }
 
@@ -126,11 +133,6 @@ pub fn Household.new(log: Log, period: Period) -> Household {
   claim result.members == records(log, period).filter(record => not record.is_absent(period))
   claim result.absent
     == records(log, period).filter(record => record.is_absent(period)).map(record => record.name)
-
-  // One deed or one second at home earns an insect, and nothing else does.
-  claim every record in records(log, period) {
-    record.is_absent(period) == (record.deeds.size == 0 and record.lapses.sum() == 0)
-  }
 
   // Nobody is left out, or is there twice.
   claim result.members.size + result.absent.size == log.people.size
