@@ -1,9 +1,10 @@
 # Notes
 
 ## Open questions about the spec
-- **Should other dark segments be easier to count too?** The ticket names only bins. We mend the
-  black crayon, so a kind that borrows it in a log with no bins gets the same pale outline. Fixing's
-  navy is nearly as dark, and is left as it was.
+- **May the idlest crouch lower than someone excused who did fewer chores?** The ticket makes the
+  idlest a shrub, as before, but a shrub crouches, and rule 3 says that more chores stand taller. We
+  keep rule 3. Where a crouch would break it, the idlest stand upright, as they do with too little
+  foliage, and still have the sleepy eyes, the arrow and "(we think)".
 
 ## Rules that must always hold
 1. Every chore that I did in the poster's days is one segment of my body, oldest at the tail, in its
@@ -14,7 +15,7 @@
    within one poster, since each has its own scale.
 5. Every insect's face and name can be seen, whether the idlest stands or crouches.
 6. Among the insects, the prize goes to whoever did the most, and "(we think)" to whoever did the
-   least.
+   least of those who aren't excused, unless they won.
 7. Every row that I wrote in the log counts, or I'm told which line stopped the poster, even if that
    line is outside the chosen days.
 8. Saving a poster never destroys anything but an earlier picture.
@@ -22,11 +23,17 @@
 10. Time away grows no foliage: my lapses and my time away add up to exactly the poster's days.
 11. Everyone in the log is named once on the poster, and no suitcase or label hides a face, a name
     or the key.
+12. If I was away for more than half of the poster's time, I'm never labeled "(we think)".
+13. If nobody with an insect is excused, the rule about excuses changes nothing on the poster.
 
 ## Other rules
 - Segments go in time order. Chores at the same second keep the log's order.
-- The idlest is whoever did the fewest chores, and everyone who ties with them. That needn't be the
-  one with the longest lapse. If all did the same number, and it isn't zero, all win.
+- Someone who was away for more than half of the poster's time is excused. That's counted to the
+  second, over all of their trips, and exactly half isn't enough. They're drawn like any other
+  worker, even with no chores, and can win.
+- The idlest is whoever did the fewest chores among those who aren't excused, and any of those who
+  tie. That needn't be the one with the longest lapse. A winner is never the idlest, so a poster may
+  have none. If all did the same number, and it isn't zero, all win.
 - A lapse that's tiny beside the longest, at about a fiftieth or less, may be too small to see.
 - Kinds are a guess, from a fixed order of cues, and the `kind` column is the way out.
 - The log's days run from its first date to its last, and the poster covers the chosen ones among
@@ -55,9 +62,11 @@
 - A line that's empty, or has only spaces and tabs, is skipped, even above the header. It still
   counts in line numbers.
 - Foliage goes by the square of the lapse. The scale gives the idlest a whole shrub, unless that
-  would give somebody more than two. So if one of the idlest was hardly home, the leafiest has two.
+  would give somebody more than two. With no idlest, a shrub is a lapse of all the poster's time.
 - Buds count toward the half shrub that each of the idlest needs to crouch. When they stand, they
   have legs and drooping antennae, and they neither jostle nor are jostled.
+- The idlest also stand if a crouch wouldn't hold their heads above everyone who did fewer chores,
+  by the fifth of a segment that one more chore is always worth.
 - A shrub's foliage leans toward its eyes, and its small clumps spread out around them. A big clump
   near the tail rests on the grass. Their twigs still start at the quiet joint.
 - Two people who tie may differ in height, by less than a segment, since their poses differ.
@@ -70,7 +79,8 @@
   A kind that's too wide for the key goes on several lines.
 - Names are hand-lettered in the Latin alphabet, with the common accents. A line with any other
   character uses the viewer's fonts. After "Away:", only that name does.
-- Black segments, which are the bins', have a pale outline, so that a run of them can be counted.
+- Black segments have a pale outline, so that a run of them can be counted. It belongs to the black
+  crayon, whether the bins or another kind has it. Navy has none.
 - Standard output and error count as devices even when they're sent to a file. So `-o /dev/stdout
   >> page.html` adds the poster to that file, unless it starts like a log.
 - The same log, days, title and seed always give the same poster.
