@@ -64,6 +64,8 @@ pub fn Sitter.lapses(self) -> List<Int> { @gaps().map(gap => gap.length - gap.aw
 
 pub fn Sitter.days_away(self) -> Int { @gaps().sum(gap => gap.away) / 1440 }
 
+fn Sitter.is_excused(self) -> Bool { @gaps().sum(gap => gap.away) > month / 2 }
+
 fn Sitter.is_absent(self) -> Bool { @chores() == 0 and @days_away() == 28 }
 
 fn Sitter.idleness(self) -> Int { @lapses().sum(lapse => lapse * lapse) }
@@ -205,13 +207,16 @@ pub fn Portrait.did_most(self, sitter: Sitter) -> Bool {
   sitter.chores() > 0 and @sitters.all(other => other.chores() <= sitter.chores())
 }
 
+// The excused don't count.
 pub fn Portrait.did_least(self, sitter: Sitter) -> Bool {
-  not @did_most(sitter) and @sitters.all(other => other.chores() >= sitter.chores())
+  fewest = @sitters.filter(other => not other.is_excused()).map(other => other.chores()).min()
+  not sitter.is_excused() and not @did_most(sitter) and fewest == sitter.chores()
 }
 
 // Foliage goes by the square of a lapse, and the leafiest has two shrubs' worth if any of the
 // idlest is short of one. So half a shrub is a quarter of the leafiest's.
 pub fn Portrait.is_shrub(self, sitter: Sitter) -> Bool {
+  if @sitters.any(other => other.chores() < sitter.chores()) { return false }
   @did_least(sitter) and @sitters.filter(other => @did_least(other)).all(idler => {
     idler.idleness() > 0 and @sitters.all(other => 4 * idler.idleness() >= other.idleness())
   })

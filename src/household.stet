@@ -152,26 +152,42 @@ pub fn Household.new(log: Log, period: Period) -> Household {
 
 pub type Standing = winner | keen | idlest
 
-// `deeds` is one member's number of deeds, and `everyone` has each member's.
-pub fn standing(deeds: Size, everyone: [Size]) -> Standing {
-  require everyone.has(deeds)
+// All that a member is judged by.
+pub data Effort { deeds: Size, is_excused: Bool }
 
-  claim (result == :winner) == (deeds > 0 and every other in everyone { other <= deeds })
-  claim (result == :idlest) == (result != :winner and every other in everyone { other >= deeds })
+pub fn Member.effort(self, period: Period) -> Effort {
+  Effort { deeds: @deeds.size, is_excused: 2 * @seconds_away > period.end - period.start }
+}
 
-  if deeds > 0 and everyone.all(other => other <= deeds) {
+// `mine` is one member's effort, and `everyone` has each member's.
+pub fn standing(mine: Effort, everyone: [Effort]) -> Standing {
+  require everyone.has(mine)
+
+  claim (result == :winner)
+    == (mine.deeds > 0 and every other in everyone { other.deeds <= mine.deeds })
+  claim (result == :idlest)
+    == (result != :winner
+      and not mine.is_excused
+      and every other in everyone { other.is_excused or other.deeds >= mine.deeds })
+
+  if mine.deeds > 0 and everyone.all(other => other.deeds <= mine.deeds) {
     :winner
-  } else if everyone.all(other => other >= deeds) {
+  } else if mine.is_excused {
+    :keen
+  } else if everyone.all(other => other.is_excused or other.deeds >= mine.deeds) {
     :idlest
   } else {
     :keen
   }
 }
 
-// Nobody is shamed, or passed over for the prize, in favor of someone who did no more than they.
-pub proof fn standings_are_fair(mine: Size, yours: Size, everyone: [Size]) {
-  require everyone.has(mine), everyone.has(yours), mine >= yours
+// Nobody is passed over for the prize in favor of someone who did no more than they. Nor are they
+// shamed in that one's place, unless that one is excused.
+pub proof fn standings_are_fair(mine: Effort, yours: Effort, everyone: [Effort]) {
+  require everyone.has(mine), everyone.has(yours), mine.deeds >= yours.deeds
 
   claim if standing(yours, everyone) == :winner { standing(mine, everyone) == :winner }
-  claim if standing(mine, everyone) == :idlest { standing(yours, everyone) == :idlest }
+  claim if standing(mine, everyone) == :idlest and not yours.is_excused {
+    standing(yours, everyone) == :idlest
+  }
 }

@@ -6,8 +6,11 @@ fn member(deeds: [(log.Second, Str)]) -> Member {
   Member.new(person, Period { start: 0, end: 100 })
 }
 
-fn standings(everyone: [Size]) -> List<Standing> {
-  everyone.map(deeds => standing(deeds, everyone))
+// Returns the standings of those with these numbers of deeds, and then of the excused.
+fn standings(at_home: [Size], excused: [Size] = []) -> List<Standing> {
+  everyone = at_home.map(deeds => Effort { deeds, is_excused: false })
+    + excused.map(deeds => Effort { deeds, is_excused: true })
+  everyone.map(effort => standing(effort, everyone))
 }
 
 test "deeds are put in order of time, and ties keep the log's order" {
@@ -121,3 +124,16 @@ expect standings([9, 0, 9, 0]) == [:winner, :idlest, :winner, :idlest]
 expect standings([2, 2]) == [:winner, :winner]
 expect standings([0, 0]) == [:idlest, :idlest]
 expect standings([1]) == [:winner]
+expect standings([9, 4, 4], excused: [0, 4]) == [:winner, :idlest, :idlest, :keen, :keen]
+expect standings([2], excused: [3]) == [:idlest, :winner]
+expect standings([2, 2], excused: [1]) == [:winner, :winner, :keen]
+expect standings([0], excused: [0]) == [:idlest, :keen]
+expect standings([], excused: [0, 0]) == [:keen, :keen]
+
+test "it takes more than half of the period's seconds to be excused" {
+  (end, back, is_excused) =
+    each((100, 50, false), (100, 51, true), (101, 50, false), (101, 51, true))
+  period = Period { start: 0, end }
+  al = Member.new(Person { name: "Al", entries: [:away(-30), :back(back)] }, period)
+  expect al.effort(period).is_excused == is_excused
+}

@@ -8,6 +8,7 @@ import ./crayon { Point, point }
 import ./growth
 import ./household { Household, Member, Standing }
 import ./lettering
+import ./log { Period }
 import ./spine { Posture, Spine, segment_length }
 
 pub const name_size = 34.0
@@ -183,11 +184,15 @@ fn column_width(member: Member, standing: Standing, posture: Posture, scale: gro
 }
 
 // The idlest all have the same posture, and bodies of the same length.
-fn guess_height_of(has_cover: Bool, body: F64) -> F64 {
-  if has_cover { shrub_guess_height } else { tail_clearance + body + arrow_room }
+fn guess_height_of(may_crouch: Bool, body: F64) -> F64 {
+  if may_crouch { shrub_guess_height } else { tail_clearance + body + arrow_room }
 }
 
 spec fn chores(figure: Figure) -> Int { figure.member.deeds.size }
+
+spec fn is_excused(figure: Figure, period: Period) -> Bool {
+  figure.member.seconds_away > period.end - period.start - figure.member.seconds_away
+}
 
 pub fn Lineup.new(family: Household, seed: u64) -> Lineup {
   // Every member is there once, with their own record and one segment for each deed.
@@ -203,15 +208,21 @@ pub fn Lineup.new(family: Household, seed: u64) -> Lineup {
   claim every figure in result.figures {
     (figure.standing == :idlest)
       == (figure.standing != :winner
-        and every other in result.figures { chores(other) >= chores(figure) })
+        and not is_excused(figure, family.period)
+        and every other in result.figures {
+          is_excused(other, family.period) or chores(other) >= chores(figure)
+        })
   }
 
-  // Only the idlest crouch, and just when each of them has at least half a shrub.
+  // Only the idlest crouch, and just when each of them has at least half a shrub, and nobody did
+  // less.
   claim every figure in result.figures {
     (figure.posture == :crouching)
-      == (figure.standing == :idlest and every other in result.figures {
-        other.standing != :idlest or 2 * growth.idleness(other.member.lapses) >= result.scale
-      })
+      == (figure.standing == :idlest
+        and every other in result.figures {
+          other.standing != :idlest or 2 * growth.idleness(other.member.lapses) >= result.scale
+        }
+        and every other in result.figures { chores(other) >= chores(figure) })
   }
 
   // Whoever did more has their neck higher up the poster. The limits keep rounding small.
@@ -231,7 +242,8 @@ pub fn Lineup.new(family: Household, seed: u64) -> Lineup {
 
   members = seating(family.members)
   counts: List<Size> = members.map(member => member.deeds.size)
-  standings = counts.map(count => household.standing(count, counts))
+  efforts = members.map(member => member.effort(family.period))
+  standings = efforts.map(effort => household.standing(effort, efforts))
   idleness = members.map(member => growth.idleness(member.lapses))
   var of_idlest = List<i128>()
   for i, standing in standings {
@@ -249,16 +261,20 @@ pub fn Lineup.new(family: Household, seed: u64) -> Lineup {
     standings[j] != :idlest or 2 * growth.idleness(members[j].lapses) >= scale
   }
 
-  postures = standings.map(standing => spine.posture_of(standing, has_cover))
+  idle_count: Size = if standings.find(:idlest) is some(seat) { counts[seat] } else { 0 }
+  may_crouch = has_cover and spine.crouch_keeps_rank(idle_count, efforts)
+  postures = standings.map(standing => spine.posture_of(standing, may_crouch))
 
   widths =
     List.filled_by(members.size, i => column_width(members[i], standings[i], postures[i], scale))
   width = max(widths.sum() + 2 * side_margin, min_poster_width)
   most = F64(counts.max() else panic("somebody is at home"))
   segment = min(max_segment, max_body / max(most, 1))
-  fewest = F64(counts.min() else panic("somebody is at home"))
-  guess_height = guess_height_of(has_cover, fewest * segment)
-  prove if most <= 1e6 { 0 <= fewest <= most and 9e-4 <= segment <= max_segment }
+  guess_height = guess_height_of(may_crouch, F64(idle_count) * segment)
+  prove if most <= 1e6 {
+    0 <= F64(idle_count) <= most and 9e-4 <= segment <= max_segment
+  }
+
   prove if most <= 1e6 { guess_height >= 0 }
   var height = headroom + most * segment + tail_clearance
   for i, standing in standings {

@@ -276,14 +276,14 @@ test "holidays, a newcomer and someone who moved out" with scenarios {
     svg = saved_poster(text, "--from 2027-01-04 --to 2027-01-10")
     expect days_of(svg) == "4 January 2027 to 10 January 2027"
     expect insects(svg) == [
-      "Chen (we think): 0 chores, away 5 days (36)",
+      "Chen: 0 chores, away 5 days (36)",
       "Dad: 2 chores, away 3 days (12, 24, 60)",
       "Ella: 1 chore, away 2 days (24, 84)",
       "Mum (we think): 0 chores (168)",
     ]
     expect titles(svg, "prize") == ["Dad"]
     expect titles(svg, "suitcase").sorted() == ["Chen", "Dad", "Ella"]
-    expect titles(svg, "limbs").sorted() == ["Chen", "Dad", "Ella", "Mum"]
+    expect titles(svg, "limbs").sorted() == ["Chen", "Dad", "Ella"]
     expect titles(svg, "absent") == ["Away: Gran"]
   })
 }
@@ -320,11 +320,114 @@ test "someone who only came home for a chore stands, with no foliage" with scena
   with_tool(() => {
     svg = saved_poster(text, "--month 2027-01")
     expect days_of(svg) == "1 January 2027 to 3 January 2027"
-    expect insects(svg)
-      == ["Mum: 2 chores (12, 48, 12)", "Sam (we think): 1 chore, away 3 days (0, 0)"]
+    expect insects(svg) == ["Mum: 2 chores (12, 48, 12)", "Sam: 1 chore, away 3 days (0, 0)"]
     expect titles(svg, "prize") == ["Mum"]
     expect titles(svg, "limbs").has("Sam")
     expect groups(svg, "foliage")
       .all(clump => clump.title.starts_with("Mum") or clump.source.is_blank())
+  })
+}
+
+// The rest are about who is excused.
+
+// Returns the labels in alphabetical order, and then who has a prize.
+fn verdict(svg: Str) -> (List<Text>, List<Text>) {
+  (titles(svg, "name").sorted(), titles(svg, "prize"))
+}
+
+test "Ella is excused in the week of her camp, but not in the next" with scenarios {
+  text = """
+    when,who,what
+    2027-01-04,Mum,cooked
+    2027-01-05,Ella,away
+    2027-01-06,Mum,washing up
+    2027-01-07,Sam,bins
+    2027-01-09,Mum,ironing
+    2027-01-10 09:00,Ella,back
+    2027-01-10 18:00,Ella,fed the cat
+    2027-01-12,Mum,cooked
+    2027-01-14,Sam,bins
+    2027-01-17,Mum,hoovered
+    """
+  with_tool(() => {
+    svg = saved_poster(text, "--week 2027-01-04")
+    expect insects(svg) == [
+      "Ella: 1 chore, away 4 days (45, 6)",
+      "Mum: 3 chores (12, 48, 72, 36)",
+      "Sam (we think): 1 chore (84, 84)",
+    ]
+    expect titles(svg, "prize") == ["Mum"] and titles(svg, "suitcase") == ["Ella"]
+    expect titles(svg, "limbs").sorted() == ["Ella", "Mum"]
+    expect verdict(saved_poster(text, "--week latest"))
+      == (["Ella (we think)", "Mum", "Sam"], ["Mum"])
+  })
+}
+
+test "trips that add up to exactly half are no excuse, but a second more is" with scenarios {
+  (back, ella) = each(("12:00:00", "Ella (we think)"), ("12:00:01", "Ella"))
+  text = """
+    when,who,what
+    2027-01-04,Mum,cooked
+    2027-01-04 00:00,Ella,away
+    2027-01-06 00:00,Ella,back
+    2027-01-08 00:00,Ella,away
+    2027-01-09 {back},Ella,back
+    2027-01-10,Mum,bins
+    ,Dad,
+    """
+  with_tool(() => {
+    expect verdict(saved_poster(text, "")) == (["Dad (we think)", ella, "Mum"], ["Mum"])
+  })
+}
+
+test "someone who is excused can win" with scenarios {
+  text = """
+    when,who,what
+    2027-01-04 08:00,Mum,cooked
+    2027-01-04 09:00,Mum,washing up
+    2027-01-04 10:00,Mum,ironing
+    2027-01-05,Mum,away
+    2027-01-06,Sam,hoovered
+    2027-01-07,Dad,bins
+    2027-01-10,Sam,mowed
+    """
+  with_tool(() => {
+    expect verdict(saved_poster(text, "")) == (["Dad (we think)", "Mum", "Sam"], ["Mum"])
+  })
+}
+
+test "nobody is the idlest if all but the winner are excused" with scenarios {
+  text = """
+    when,who,what
+    2027-01-04,Mum,cooked
+    2026-12-28,Gran,away
+    2027-01-09,Ella,home
+    2027-01-10,Mum,bins
+    """
+  with_tool(() => {
+    svg = saved_poster(text, "")
+    expect verdict(svg) == (["Ella", "Mum"], ["Mum"])
+    expect titles(svg, "absent") == ["Away: Gran"]
+  })
+}
+
+test "the idlest may have done more than someone who is excused" with scenarios {
+  text = """
+    when,who,what
+    2027-01-04 01:00,Mum,cooked
+    2027-01-04 02:00,Mum,washing up
+    2027-01-04 03:00,Mum,ironing
+    2027-01-04 04:00,Mum,hoovered
+    2027-01-04 05:00,Mum,mowed
+    2027-01-04 18:00,Ella,fed the cat
+    2027-01-05,Ella,away
+    2027-01-05 10:00,Sam,bins
+    2027-01-06 19:00,Sam,cooked
+    2027-01-08 07:00,Sam,washing up
+    2027-01-09 15:00,Sam,bins
+    2027-01-10,Sam,
+    """
+  with_tool(() => {
+    expect verdict(saved_poster(text, "")) == (["Ella", "Mum", "Sam (we think)"], ["Mum"])
   })
 }

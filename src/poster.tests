@@ -249,7 +249,7 @@ test "a poster can have no lapse at all" {
 
   svg = paint(log.parse(text), "Us", 1)
   expect groups(svg, "foliage").all(clump => clump.source.is_blank())
-  expect groups(svg, "name").map(name => name.title) == ["Al", "Bo (we think)"]
+  expect groups(svg, "name").map(name => name.title) == ["Al", "Bo"]
 }
 
 // Returns the title of each segment on the poster for these days.

@@ -1,6 +1,6 @@
 // Stands an insect's segments on end. A pose only proposes where the joints go, and this module
 // follows it as far as it can without stretching a segment or changing the ranking.
-import ./household { Standing }
+import ./household { Effort, Standing }
 
 // Spines have their own whole-number units. This length is the hypotenuse of many right triangles
 // with whole sides, so a segment can tilt in many ways and still be exactly as long.
@@ -53,9 +53,9 @@ pub fn Spine.height(self) -> Int { @joints[@joints.size - 1].y }
 
 pub type Posture = upright | crouching
 
-// Only the idlest crouch, and only if they have the foliage to hide in.
-pub fn posture_of(standing: Standing, has_cover: Bool) -> Posture {
-  if standing is :idlest and has_cover { :crouching } else { :upright }
+// Only the idlest ever crouch.
+pub fn posture_of(standing: Standing, may_crouch: Bool) -> Posture {
+  if standing is :idlest and may_crouch { :crouching } else { :upright }
 }
 
 // Swaying may cost this much height in all. It's less than a segment, so no place is lost by it.
@@ -92,25 +92,35 @@ pub fn Spine.new(aims: [Int], reach: Size, posture: Posture) -> Spine {
   Spine { joints }
 }
 
+// Whether a body of `count` segments can crouch, and not sink below anyone who did less.
+pub fn crouch_keeps_rank(count: Size, everyone: [Effort]) -> Bool {
+  everyone.all(other => other.deeds >= count)
+}
+
 // Whoever did more stands taller, whatever poses the two of them strike.
 pub proof fn ranking_survives_posing(
+  mine: Effort,
+  yours: Effort,
   my_aims: [Int],
   your_aims: [Int],
   my_reach: Size,
   your_reach: Size,
-  everyone: [Size],
-  has_cover: Bool,
+  everyone: [Effort],
+  may_crouch: Bool,
 ) {
-  require everyone.has(my_aims.size), everyone.has(your_aims.size), my_aims.size > your_aims.size
+  require everyone.has(mine), everyone.has(yours), mine.deeds > yours.deeds
+  require my_aims.size == mine.deeds, your_aims.size == yours.deeds
 
-  claim Spine.new(
-    my_aims,
-    my_reach,
-    posture_of(household.standing(my_aims.size, everyone), has_cover),
-  ).height()
-    > Spine.new(
-      your_aims,
-      your_reach,
-      posture_of(household.standing(your_aims.size, everyone), has_cover),
-    ).height()
+  // This is how a lineup decides, once it has found that there's foliage to hide in.
+  claim if not may_crouch
+      or household.standing(mine, everyone) != :idlest
+      or crouch_keeps_rank(mine.deeds, everyone) {
+    Spine.new(my_aims, my_reach, posture_of(household.standing(mine, everyone), may_crouch))
+        .height()
+      > Spine.new(
+        your_aims,
+        your_reach,
+        posture_of(household.standing(yours, everyone), may_crouch),
+      ).height()
+  }
 }
