@@ -215,11 +215,17 @@ pub fn Portrait.did_least(self, sitter: Sitter) -> Bool {
 
 // Foliage goes by the square of a lapse, and the leafiest has two shrubs' worth if any of the
 // idlest is short of one. So half a shrub is a quarter of the leafiest's.
-pub fn Portrait.is_shrub(self, sitter: Sitter) -> Bool {
-  if @sitters.any(other => other.chores() < sitter.chores()) { return false }
+pub fn Portrait.has_cover(self, sitter: Sitter) -> Bool {
   @did_least(sitter) and @sitters.filter(other => @did_least(other)).all(idler => {
     idler.idleness() > 0 and @sitters.all(other => 4 * idler.idleness() >= other.idleness())
   })
+}
+
+// If someone did fewer chores, the log alone doesn't say whether a crouch is tall enough, so this
+// goes by the legs. lineup.tests checks that choice.
+pub fn Portrait.is_shrub(self, sitter: Sitter) -> Bool {
+  is_last = @sitters.all(other => other.chores() >= sitter.chores())
+  @has_cover(sitter) and (is_last or @parts(sitter, "limbs").is_empty())
 }
 
 // No name begins with another, so a group's title says whose it is.

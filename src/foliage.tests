@@ -161,8 +161,7 @@ fn check_postures(portrait: Portrait) {
   has_cover =
     idlest.all(idler => clumps_of(portrait, idler).sum(clump => area(clump.pieces)) > 85 - 1e-9)
   for sitter in portrait.sitters {
-    is_last = portrait.sitters.all(other => other.chores() >= sitter.chores())
-    expect portrait.is_shrub(sitter) == (has_cover and portrait.did_least(sitter) and is_last)
+    expect portrait.has_cover(sitter) == (has_cover and portrait.did_least(sitter))
     expect portrait.marks(sitter, "limbs").is_empty() == portrait.is_shrub(sitter)
 
     joints = portrait.joints(sitter)

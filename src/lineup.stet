@@ -102,6 +102,19 @@ fn clearance(posture: Posture, body: F64) -> F64 {
 
 fn whole(length: F64) -> Int { length.round().to_int() else panic("a length is finite") }
 
+// `aims` and `reach` are in the poster's units, and the result is in a spine's.
+fn spine_of(aims: [F64], reach: F64, posture: Posture, segment: F64) -> Spine {
+  unit = segment / F64(segment_length)
+  Spine.new(aims.map(x => whole(x / unit)), whole(reach / unit), posture)
+}
+
+// Returns how many segments an upright insect needs to be as tall as one that crouches on `count`.
+fn crouch_passes_for(count: Size, segment: F64) -> Int {
+  sunk = tail_clearance - clearance(:crouching, F64(count) * segment)
+  spine_of(crouching(count, segment), crouch_reach, :crouching, segment)
+    .passes_for(whole(sunk / (segment / F64(segment_length))))
+}
+
 // Within these limits, rounding costs far less than a segment.
 spec fn is_modest(count: Size, segment: F64, ground: F64) -> Bool {
   count <= 1_000_000 and 9e-4 <= segment <= max_segment and 100 <= ground <= 1e9
@@ -153,7 +166,7 @@ fn pose(
   }
 
   unit = segment / F64(segment_length)
-  posed = Spine.new(aims.map(x => whole(x / unit)), whole(reach / unit), posture)
+  posed = spine_of(aims, reach, posture, segment)
   posed.joints.map(joint => tail + point(F64(joint.x), -F64(joint.y)) * unit)
 }
 
@@ -214,15 +227,18 @@ pub fn Lineup.new(family: Household, seed: u64) -> Lineup {
         })
   }
 
-  // Only the idlest crouch, and just when each of them has at least half a shrub, and nobody did
-  // less.
+  // Only the idlest crouch, and just when each of them has at least half a shrub, and a crouch is
+  // still taller than all who did less.
   claim every figure in result.figures {
     (figure.posture == :crouching)
       == (figure.standing == :idlest
         and every other in result.figures {
           other.standing != :idlest or 2 * growth.idleness(other.member.lapses) >= result.scale
         }
-        and every other in result.figures { chores(other) >= chores(figure) })
+        and every other in result.figures {
+          chores(other) >= chores(figure)
+            or chores(other) < crouch_passes_for(chores(figure), result.segment)
+        })
   }
 
   // Whoever did more has their neck higher up the poster. The limits keep rounding small.
@@ -261,15 +277,18 @@ pub fn Lineup.new(family: Household, seed: u64) -> Lineup {
     standings[j] != :idlest or 2 * growth.idleness(members[j].lapses) >= scale
   }
 
+  most = F64(counts.max() else panic("somebody is at home"))
+  segment = min(max_segment, max_body / max(most, 1))
+
+  // A crouch could put the idlest below someone excused who did less.
   idle_count: Size = if standings.find(:idlest) is some(seat) { counts[seat] } else { 0 }
-  may_crouch = has_cover and spine.crouch_keeps_rank(idle_count, efforts)
+  may_crouch =
+    has_cover and spine.keeps_rank(idle_count, crouch_passes_for(idle_count, segment), efforts)
   postures = standings.map(standing => spine.posture_of(standing, may_crouch))
 
   widths =
     List.filled_by(members.size, i => column_width(members[i], standings[i], postures[i], scale))
   width = max(widths.sum() + 2 * side_margin, min_poster_width)
-  most = F64(counts.max() else panic("somebody is at home"))
-  segment = min(max_segment, max_body / max(most, 1))
   guess_height = guess_height_of(may_crouch, F64(idle_count) * segment)
   prove if most <= 1e6 {
     0 <= F64(idle_count) <= most and 9e-4 <= segment <= max_segment

@@ -60,3 +60,54 @@ test "the idlest's eyes are above the ground, and well below the label" {
   lineup = line_up([person("a", each(10, 12, 40, 290)), person("b", each(0..10))])
   expect 60 < lineup.ground - lineup.figures[1].face().y < lineup.guess_height - 180
 }
+
+fn bins(at: Int) -> Entry { :deed(Deed { at, job: "bins" }) }
+
+fn steady(name: Str, count: Size) -> Person {
+  Person { name, entries: List.filled_by(count, i => bins(86_400 * (i + 1) / (count + 1))) }
+}
+
+// Ella does her chores at midnight, and leaves a second later.
+fn with_ella_away(mum: Size, sam: Size, ella: Size, seed: u64 = 1) -> Lineup {
+  leaver = Person { name: "Ella", entries: List.filled(ella, bins(0)) + [Entry.away(1)] }
+  line_up([steady("Mum", mum), steady("Sam", sam), leaver], seed)
+}
+
+fn Lineup.figure(self, name: Str) -> Figure {
+  @figures.first_where(figure => figure.member.name == name) else panic("they're in the lineup")
+}
+
+test "the idlest is a shrub beside someone excused, unless a crouch would be too low" {
+  (mum, sam, ella, posture) = each(
+    (3, 1, 0, Posture.crouching),
+    (3, 1, 1, Posture.crouching),
+    (5, 4, 0, Posture.crouching),
+    (5, 4, 1, Posture.upright),
+    (40, 10, 2, Posture.crouching),
+    (40, 10, 3, Posture.upright),
+  )
+
+  expect with_ella_away(mum, sam, ella).figure("Sam").posture == posture
+}
+
+type Few = Int where 0 <= it <= 40
+
+test "the idlest only gives up a crouch that wouldn't clear someone excused" (
+  ella: Few,
+  sam_leads_by: Few,
+  mum_leads_by: u8,
+  seed: u64,
+) {
+  sam = ella + sam_leads_by + 1
+  mum = sam + Int(mum_leads_by) + 1
+  lineup = with_ella_away(mum, sam, ella, seed)
+  expect lineup.figure("Ella").neck().y - lineup.figure("Sam").neck().y > lineup.segment / 5
+
+  // If Ella had done as much as he did, nothing would stop Sam from crouching.
+  tied = with_ella_away(mum, sam, sam, seed)
+  expect tied.figure("Sam").posture == :crouching
+  crouch = tied.ground - tied.figure("Sam").neck().y
+  ella_straight = lineup.ground - lineup.figure("Ella").joints[0].y + F64(ella) * lineup.segment
+  lead = (crouch - ella_straight) / lineup.segment
+  expect if lineup.figure("Sam").posture is :crouching { lead > 0.2 } else { lead < 0.21 }
+}

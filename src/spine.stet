@@ -92,9 +92,16 @@ pub fn Spine.new(aims: [Int], reach: Size, posture: Posture) -> Spine {
   Spine { joints }
 }
 
-// Whether a body of `count` segments can crouch, and not sink below anyone who did less.
-pub fn crouch_keeps_rank(count: Size, everyone: [Effort]) -> Bool {
-  everyone.all(other => other.deeds >= count)
+// Returns the most segments that an upright insect can have, and sway to no taller than this spine,
+// whose tail is `sunk` lower.
+pub fn Spine.passes_for(self, sunk: Size) -> Int {
+  (@height() - sunk + max_sway_loss).floor_div(segment_length)
+}
+
+// Whether a body of `count` segments, which only passes for so many, is still above all who did
+// less.
+pub fn keeps_rank(count: Size, passes_for: Int, everyone: [Effort]) -> Bool {
+  everyone.all(other => other.deeds >= count or other.deeds < passes_for)
 }
 
 // Whoever did more stands taller, whatever poses the two of them strike.
@@ -105,16 +112,21 @@ pub proof fn ranking_survives_posing(
   your_aims: [Int],
   my_reach: Size,
   your_reach: Size,
+  sunk: Size,
   everyone: [Effort],
   may_crouch: Bool,
 ) {
   require everyone.has(mine), everyone.has(yours), mine.deeds > yours.deeds
   require my_aims.size == mine.deeds, your_aims.size == yours.deeds
 
-  // This is how a lineup decides, once it has found that there's foliage to hide in.
+  // A lineup only lets the idlest crouch if that keeps their rank.
   claim if not may_crouch
       or household.standing(mine, everyone) != :idlest
-      or crouch_keeps_rank(mine.deeds, everyone) {
+      or keeps_rank(
+        mine.deeds,
+        Spine.new(my_aims, my_reach, :crouching).passes_for(sunk),
+        everyone,
+      ) {
     Spine.new(my_aims, my_reach, posture_of(household.standing(mine, everyone), may_crouch))
         .height()
       > Spine.new(
