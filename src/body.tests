@@ -1,5 +1,5 @@
 // These tests measure the bodies in the finished SVG.
-import ./families { BusyFamily, Family, Portrait, each_awkward_portrait }
+import ./families { BusyFamily, Family, Portrait, TravelingFamily, each_awkward_portrait }
 import ./picture { Mark, extent, groups, page_of }
 import ./poster
 
@@ -123,6 +123,12 @@ test "whoever did more holds their head higher" (family: Family) {
 }
 
 test "and in awkward households" { check_ranking(each_awkward_portrait()) }
+
+test "so they do beside someone excused, and bodies still stand apart" (family: TravelingFamily) {
+  portrait = family.portrait()
+  check_ranking(portrait)
+  check_bodies(portrait)
+}
 
 // Returns the y of the highest antenna's tip.
 fn tip_of(portrait: Portrait, sitter: families.Sitter) -> F64 {

@@ -1,5 +1,5 @@
 // These tests look for the faces in the finished SVG.
-import ./families { Family, Portrait, each_awkward_portrait }
+import ./families { Family, Portrait, TravelingFamily, each_awkward_portrait }
 import ./picture { Mark, extent, page_of }
 
 // An eye is a white with a pupil in it, and no later mark is filled in over the pupil.
@@ -51,8 +51,7 @@ test "each face is on the poster and on its neck, with two eyes and room to itse
 
 test "so are the faces of awkward households" { check_faces(each_awkward_portrait()) }
 
-test "each head has two antennae, which only the idlest lets droop" (family: Family) {
-  portrait = family.portrait()
+fn check_antennae(portrait: Portrait) {
   marks = picture.marks_in(portrait.svg)
   for sitter in portrait.sitters {
     head = portrait.head(sitter)
@@ -64,4 +63,14 @@ test "each head has two antennae, which only the idlest lets droop" (family: Fam
       expect (stalk.points[3].y < head.top - 100) == not portrait.did_least(sitter)
     }
   }
+}
+
+test "each head has two antennae, which only the idlest lets droop" (family: Family) {
+  check_antennae(family.portrait())
+}
+
+test "the excused have a worker's face and antennae" (family: TravelingFamily) {
+  portrait = family.portrait()
+  check_faces(portrait)
+  check_antennae(portrait)
 }

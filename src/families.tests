@@ -194,10 +194,30 @@ const well_traveled: List<List<(Int, Habit, Travel)>> = [
   [(200, :steady, :commuter), (100, :holiday, :visitor), (90, :early, :commuter)],
 ]
 
+// In these, someone is excused, and mostly did less than the idlest.
+const with_excuses: List<List<(Int, Habit, Travel)>> = [
+  [(0, :steady, :newcomer), (0, :steady, :newcomer)],
+  [(3, :steady, :homebody), (0, :steady, :newcomer)],
+  [(3, :early, :leaver), (2, :steady, :homebody)],
+  [(3, :steady, :homebody), (1, :steady, :homebody), (0, :steady, :newcomer)],
+  [(5, :steady, :homebody), (4, :steady, :homebody), (1, :early, :leaver)],
+  [(9, :steady, :homebody), (8, :early, :homebody), (8, :late, :homebody), (7, :late, :newcomer)],
+  [
+    (40, :steady, :homebody),
+    (10, :steady, :commuter),
+    (2, :early, :leaver),
+    (0, :steady, :newcomer),
+  ],
+  [(200, :steady, :homebody), (199, :steady, :homebody), (198, :steady, :visitor)],
+]
+
 // The test that calls this is run for each awkward household, with each habit, and for each
-// lopsided or well-traveled one.
+// lopsided or well-traveled one, or one with excuses.
 pub fn each_awkward_portrait() -> Portrait {
-  if each(false, true) { return paint_travelers(each(well_traveled), 2, 0) }
+  if each(false, true) {
+    return paint_travelers(each(well_traveled + with_excuses), 2, 0)
+  }
+
   if each(false, true) { return paint(each(lopsided), 2, 0) }
   (counts, habit) = (each(awkward_counts), each(Habit.all))
   paint(counts.map(count => (count, habit)), 2 * Int(habit), u64(Int(habit)))

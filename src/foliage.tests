@@ -208,4 +208,5 @@ test "time away grows no foliage, and the rest is in its place" (family: Traveli
   check_amounts(portrait)
   check_places(portrait)
   check_postures(portrait)
+  check_layers(portrait)
 }

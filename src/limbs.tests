@@ -1,4 +1,4 @@
-import ./families { Family, Portrait, each_awkward_portrait }
+import ./families { Family, Portrait, TravelingFamily, each_awkward_portrait }
 import ./household { Household }
 import ./log
 import ./picture
@@ -58,6 +58,10 @@ test "legs grow from their owner's body, and two of them reach the ground" (fami
 }
 
 test "so they do in awkward households" { check_legs(each_awkward_portrait()) }
+
+test "the excused have theirs, even with no chores" (family: TravelingFamily) {
+  check_legs(family.portrait())
+}
 
 test "no elbow is painted over a segment" (family: Family) {
   (_, later) = family.portrait().svg.cut_text("<g class=\"segment\">")

@@ -1,5 +1,5 @@
 // These tests look for gold in the finished SVG.
-import ./families { Family, Portrait, each_awkward_portrait }
+import ./families { Family, Portrait, TravelingFamily, each_awkward_portrait }
 import ./picture { extent, page_of }
 
 fn check_prizes(portrait: Portrait) {
@@ -29,3 +29,7 @@ test "those who did the most wear a crown and hold the plunger, and nobody else"
 }
 
 test "and in awkward households" { check_prizes(each_awkward_portrait()) }
+
+test "time away makes no difference to the prize" (family: TravelingFamily) {
+  check_prizes(family.portrait())
+}

@@ -55,3 +55,8 @@ for options, chores in [([], 50_000), (["--week", "2023-06-07"], 168), (["--mont
     assert titles(svg, "suitcase") == ["Al"]
     assert titles(svg, "absent") == ["Away: " + ", ".join(gone)]
     assert not list(svg.iter(SVG + "script"))
+
+# Ella leaves after 20,000 hours, and is excused. So Al is the idlest, though he did more.
+rows = [(hour(n), ["Mum", "Mum", "Al"][n % 3], "dishes") for n in range(50_000)]
+rows += [(hour(n), "Ella", "bins") for n in range(0, 20_000, 2)] + [(hour(20_000), "Ella", "away")]
+assert sorted(titles(poster(rows), "name")) == ["Al (we think)", "Ella", "Mum"]
