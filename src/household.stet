@@ -191,3 +191,15 @@ pub proof fn standings_are_fair(mine: Effort, yours: Effort, everyone: [Effort])
     standing(yours, everyone) == :idlest
   }
 }
+
+// Nobody is the idlest after spending less than half of the seconds at home, and only they are
+// excused.
+pub proof fn a_holiday_is_not_idleness(person: Person, period: Period, everyone: [Effort]) {
+  require everyone.has(Member.new(person, period).effort(period))
+
+  claim Member.new(person, period).effort(period).is_excused
+    == (2 * time_at_home(history_of(person), period.start, period.end) < period.end - period.start)
+  claim if standing(Member.new(person, period).effort(period), everyone) == :idlest {
+    2 * time_at_home(history_of(person), period.start, period.end) >= period.end - period.start
+  }
+}

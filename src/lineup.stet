@@ -104,15 +104,28 @@ fn whole(length: F64) -> Int { length.round().to_int() else panic("a length is f
 
 // `aims` and `reach` are in the poster's units, and the result is in a spine's.
 fn spine_of(aims: [F64], reach: F64, posture: Posture, segment: F64) -> Spine {
+  claim result.joints.size == aims.size + 1 and 0 <= result.height() <= aims.size * segment_length
+  claim if posture == :upright {
+    result.height() >= aims.size * segment_length - spine.max_sway_loss
+  }
+
   unit = segment / F64(segment_length)
   Spine.new(aims.map(x => whole(x / unit)), whole(reach / unit), posture)
 }
 
+// How much lower a tail is for being only `held` above the ground, in a spine's units.
+fn sinking(held: F64, segment: F64) -> Size {
+  claim if 24 <= held <= tail_clearance and 9e-4 <= segment <= max_segment {
+    F64(result) * segment >= (tail_clearance - held) * 1105 - segment
+  }
+
+  whole((tail_clearance - held) / (segment / F64(segment_length)))
+}
+
 // Returns how many segments an upright insect needs to be as tall as one that crouches on `count`.
 fn crouch_passes_for(count: Size, segment: F64) -> Int {
-  sunk = tail_clearance - clearance(:crouching, F64(count) * segment)
-  spine_of(crouching(count, segment), crouch_reach, :crouching, segment)
-    .passes_for(whole(sunk / (segment / F64(segment_length))))
+  sunk = sinking(clearance(:crouching, F64(count) * segment), segment)
+  spine_of(crouching(count, segment), crouch_reach, :crouching, segment).passes_for(sunk)
 }
 
 // Within these limits, rounding costs far less than a segment.
@@ -120,28 +133,53 @@ spec fn is_modest(count: Size, segment: F64, ground: F64) -> Bool {
   count <= 1_000_000 and 9e-4 <= segment <= max_segment and 100 <= ground <= 1e9
 }
 
-// Swaying lowers the neck by less than a segment, but crouching may lower it by any amount.
-spec fn is_neck_height(y: F64, count: Size, posture: Posture, segment: F64, ground: F64) -> Bool {
+// A neck is no higher than `count` segments reach, and less than a segment below `seeming` of them.
+spec fn is_neck_height(y: F64, count: Size, seeming: Int, segment: F64, ground: F64) -> Bool {
   opaque
-  upright = ground - tail_clearance - F64(count) * segment
-  y >= upright - 2e-5 and (posture == :crouching or y <= upright + 0.8 * segment + 2e-5)
+  y >= ground - tail_clearance - F64(count) * segment - 2e-5
+    and seeming <= count
+    and (seeming <= 0
+      or y <= ground - tail_clearance - F64(seeming) * segment + 0.8 * segment + 2e-5)
+}
+
+// This takes a spine's height from whole numbers to the poster, where its tail is `held` up.
+proof fn scaling_keeps_height(
+  count: Size,
+  seeming: Int,
+  height: Int,
+  held: F64,
+  sunk: Int,
+  segment: F64,
+  ground: F64,
+) {
+  require is_modest(count, segment, ground), 24 <= held <= tail_clearance
+  require 0 <= height <= count * segment_length, 0 <= sunk
+  require F64(sunk) * segment >= (tail_clearance - held) * 1105 - segment
+  require seeming * segment_length <= height - sunk + spine.max_sway_loss
+
+  claim is_neck_height(
+    (ground - held) + -F64(height) * (segment / F64(segment_length)),
+    count,
+    seeming,
+    segment,
+    ground,
+  )
 }
 
 proof fn a_longer_body_is_taller(
   y: F64,
   count: Size,
-  posture: Posture,
+  seeming: Int,
   other_y: F64,
   other_count: Size,
-  other_posture: Posture,
+  other_seeming: Int,
   segment: F64,
   ground: F64,
 ) {
-  claim if count > other_count
-      and posture == :upright
+  claim if seeming > other_count
       and is_modest(count, segment, ground)
-      and is_neck_height(y, count, posture, segment, ground)
-      and is_neck_height(other_y, other_count, other_posture, segment, ground) {
+      and is_neck_height(y, count, seeming, segment, ground)
+      and is_neck_height(other_y, other_count, other_seeming, segment, ground) {
     y < other_y
   }
 }
@@ -155,11 +193,18 @@ fn pose(
   edit dice: random.Rng,
 ) -> List<Point> {
   claim result.size == count + 1
-  claim if is_modest(count, segment, spot.y) {
-    is_neck_height(result[count].y, count, posture, segment, spot.y)
+  claim if is_modest(count, segment, spot.y) and posture == :upright {
+    is_neck_height(result[count].y, count, count, segment, spot.y)
   }
 
-  tail = point(spot.x, spot.y - clearance(posture, F64(count) * segment))
+  claim if is_modest(count, segment, spot.y)
+      and posture == :crouching
+      and crouch_passes_for(count, segment) returns seeming {
+    is_neck_height(result[count].y, count, seeming, segment, spot.y)
+  }
+
+  held = clearance(posture, F64(count) * segment)
+  tail = point(spot.x, spot.y - held)
   (aims, reach) = match posture {
     :crouching => (crouching(count, segment), crouch_reach)
     :upright => (swaying(count, segment, edit dice), max_sway)
@@ -167,6 +212,29 @@ fn pose(
 
   unit = segment / F64(segment_length)
   posed = spine_of(aims, reach, posture, segment)
+  spec neck = tail.y + -F64(posed.height()) * unit
+  prove if is_modest(count, segment, spot.y) and posture == :upright {
+    is_neck_height(neck, count, count, segment, spot.y)
+  } by {
+    scaling_keeps_height(count, count, posed.height(), held, 0, segment, spot.y)
+  }
+
+  prove if is_modest(count, segment, spot.y)
+      and posture == :crouching
+      and crouch_passes_for(count, segment) returns seeming {
+    is_neck_height(neck, count, seeming, segment, spot.y)
+  } by {
+    scaling_keeps_height(
+      count,
+      crouch_passes_for(count, segment),
+      posed.height(),
+      held,
+      sinking(held, segment),
+      segment,
+      spot.y,
+    )
+  }
+
   posed.joints.map(joint => tail + point(F64(joint.x), -F64(joint.y)) * unit)
 }
 
@@ -282,8 +350,13 @@ pub fn Lineup.new(family: Household, seed: u64) -> Lineup {
 
   // A crouch could put the idlest below someone excused who did less.
   idle_count: Size = if standings.find(:idlest) is some(seat) { counts[seat] } else { 0 }
-  may_crouch =
-    has_cover and spine.keeps_rank(idle_count, crouch_passes_for(idle_count, segment), efforts)
+  passes_for = crouch_passes_for(idle_count, segment)
+  may_crouch = has_cover and spine.keeps_rank(idle_count, passes_for, efforts)
+  prove every j in 0..members.size { standings[j] != :idlest or counts[j] == idle_count }
+  prove may_crouch
+    == (has_cover
+      and every j in 0..members.size { counts[j] >= idle_count or counts[j] < passes_for })
+
   postures = standings.map(standing => spine.posture_of(standing, may_crouch))
 
   widths =
@@ -309,6 +382,8 @@ pub fn Lineup.new(family: Household, seed: u64) -> Lineup {
   var dice = random.new(seed), figures = List<Figure>()
   spec is_in_limits = ground <= 1e9 and every count in counts { count <= 1_000_000 }
   prove if is_in_limits { 9e-4 <= segment <= max_segment and ground >= 100 }
+  spec seeming = range_list(0, members.size)
+    .map(i => if postures[i] == :upright { counts[i] } else { passes_for })
   strips = columns.lay_out(widths, width)
   for i, column in strips {
     invariant figures.size == i
@@ -322,7 +397,7 @@ pub fn Lineup.new(family: Household, seed: u64) -> Lineup {
 
     invariant every j, figure in figures {
       if is_modest(counts[j], segment, ground) {
-        is_neck_height(figure.joints[counts[j]].y, counts[j], postures[j], segment, ground)
+        is_neck_height(figure.joints[counts[j]].y, counts[j], seeming[j], segment, ground)
       }
     }
 
@@ -337,6 +412,46 @@ pub fn Lineup.new(family: Household, seed: u64) -> Lineup {
   }
 
   prove figures.map(figure => figure.member) == members
+  prove every j, effort in efforts {
+    effort.deeds == chores(figures[j])
+      and effort.is_excused == is_excused(figures[j], family.period)
+  }
+
+  prove every figure in figures {
+    if figure.standing == :keen and not is_excused(figure, family.period) {
+      any j in 0..figures.size {
+        not efforts[j].is_excused and efforts[j].deeds < chores(figure)
+      }
+    }
+  }
+
+  prove every figure in figures {
+    if figure.standing == :idlest {
+      chores(figure) == idle_count and crouch_passes_for(chores(figure), segment) == passes_for
+    }
+  }
+
+  prove may_crouch
+    == (has_cover
+      and every other in figures { chores(other) >= idle_count or chores(other) < passes_for })
+  prove has_cover == every other in figures {
+    other.standing != :idlest or 2 * growth.idleness(other.member.lapses) >= scale
+  }
+
+  prove every figure in figures {
+    (figure.posture == :crouching) == (figure.standing == :idlest and may_crouch)
+  }
+
+  prove every figure in figures {
+    if figure.standing == :idlest {
+      may_crouch
+        == (has_cover and every other in figures {
+          chores(other) >= chores(figure)
+            or chores(other) < crouch_passes_for(chores(figure), segment)
+        })
+    }
+  }
+
   prove every i in 0..figures.size {
     every j in 0..figures.size {
       if is_in_limits and counts[i] > counts[j] {
@@ -347,10 +462,10 @@ pub fn Lineup.new(family: Household, seed: u64) -> Lineup {
     a_longer_body_is_taller(
       figures[i].joints[counts[i]].y,
       counts[i],
-      postures[i],
+      seeming[i],
       figures[j].joints[counts[j]].y,
       counts[j],
-      postures[j],
+      seeming[j],
       segment,
       ground,
     )
