@@ -5,6 +5,9 @@
   idlest a shrub, as before, but a shrub crouches, and rule 3 says that more chores stand taller. We
   keep rule 3. Where a crouch would break it, the idlest stand upright, as they do with too little
   foliage, and still have the sleepy eyes, the arrow and "(we think)".
+- **Do antennae count toward height?** We go by heads. The idlest's antennae droop and the excused's
+  strain upward, as the ticket has them, so an excused person's tips can be the higher, though they
+  did fewer chores.
 
 ## Rules that must always hold
 1. Every chore that I did in the poster's days is one segment of my body, oldest at the tail, in its

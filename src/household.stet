@@ -192,8 +192,8 @@ pub proof fn standings_are_fair(mine: Effort, yours: Effort, everyone: [Effort])
   }
 }
 
-// Nobody is the idlest after spending less than half of the seconds at home, and only they are
-// excused.
+// The excused are just those who were home for less than half of the seconds, and they're never the
+// idlest.
 pub proof fn a_holiday_is_not_idleness(person: Person, period: Period, everyone: [Effort]) {
   require everyone.has(Member.new(person, period).effort(period))
 

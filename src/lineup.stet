@@ -122,7 +122,7 @@ fn sinking(held: F64, segment: F64) -> Size {
   whole((tail_clearance - held) / (segment / F64(segment_length)))
 }
 
-// Returns how many segments an upright insect needs to be as tall as one that crouches on `count`.
+// Returns how many upright segments a crouching body of `count` passes for.
 fn crouch_passes_for(count: Size, segment: F64) -> Int {
   sunk = sinking(clearance(:crouching, F64(count) * segment), segment)
   spine_of(crouching(count, segment), crouch_reach, :crouching, segment).passes_for(sunk)
@@ -412,6 +412,8 @@ pub fn Lineup.new(family: Household, seed: u64) -> Lineup {
   }
 
   prove figures.map(figure => figure.member) == members
+
+  // These restate the standings and the postures in terms of the figures, as the claims do.
   prove every j, effort in efforts {
     effort.deeds == chores(figures[j])
       and effort.is_excused == is_excused(figures[j], family.period)
