@@ -431,3 +431,45 @@ test "the idlest may have done more than someone who is excused" with scenarios 
     expect verdict(saved_poster(text, "")) == (["Ella", "Mum", "Sam (we think)"], ["Mum"])
   })
 }
+
+// A range of hours looks just like a clock with an offset.
+
+const one_time_each = "a move takes one time, not a range, so write separate away and back lines"
+
+test "a day out that's written as a range is refused, even outside the chosen days" with scenarios {
+  day_out = """
+    when,who,what
+    2027-01-04,Mum,cooked
+    2027-01-06,Sam,bins
+    2027-01-10,Mum,bins
+    2027-01-04 09:00-17:00,Dad,away
+    """
+  return_trip = """
+    when,who,what
+    2027-01-04,Mum,cooked
+    2026-12-20 09:00-11:00,Dad,Back
+    2027-01-10,Mum,bins
+    """
+  with_tool(() => {
+    expect run_command("-", input: day_out) == refusal("line 5: {one_time_each}")
+    expect run_command("- --week 2027-01-04", input: return_trip)
+      == refusal("line 3: {one_time_each}")
+  })
+}
+
+test "a chore's range counts at its start, and a move may still have an offset" with scenarios {
+  text = """
+    when,who,what
+    2027-01-04 09:00-11:00,Mum,mowed
+    2027-01-06,Sam,bins
+    2027-01-10,Mum,bins
+    2027-01-04T09:00-08:00,Dad,away
+    2027-01-04 17:00:00-08:00,Dad,back
+    """
+  with_tool(() => {
+    svg = saved_poster(text, "")
+    expect insects(svg)
+      == ["Dad (we think): 0 chores (160)", "Mum: 2 chores (9, 147, 12)", "Sam: 1 chore (60, 108)"]
+    expect titles(svg, "prize") == ["Mum"] and titles(svg, "suitcase").is_empty()
+  })
+}
