@@ -28,7 +28,7 @@ test "an offset doesn't move dinner to the next day" {
 const offsets = ["", "Z", "z", "+00:00", "-08:00", "+05:30", "+23:59", "-23:59", "+02", "-0330"]
 
 test "any date and clock are taken as written" (day: time.DayNumber, clock: time.TimeOfDay) {
-  minute = "{time.Date.from_day_number(day)} {clock.hour.zero_pad(2)}:{clock.minute.zero_pad(2)}"
+  minute = "{time.Date.from_day_number(day)} {hours_and_minutes(clock)}"
   at = day * 86_400 + clock.hour * 3600 + clock.minute * 60
   for offset in offsets {
     expect parse_time("{minute}:{clock.second.zero_pad(2)}{offset}") == at + clock.second
@@ -108,6 +108,61 @@ test "a move needs a time, and doesn't stretch the log's days" {
   expect log.period == Period { start: 86_400, end: 2 * 86_400 }
   expect with_header("2027-01-04,Al,a\n{each("", "soon")},Al,away") fails Problem.bad_time(3, _)
   expect with_header("2027-01-04,Al,away\n,Bo,") fails Problem.only_moves
+}
+
+fn hours_and_minutes(clock: time.TimeOfDay) -> Text {
+  "{clock.hour.zero_pad(2)}:{clock.minute.zero_pad(2)}"
+}
+
+table Move | written: Str {
+  away     | "away"
+  shouted  | " AWAY "
+  back     | "Back"
+  home     | "ho\u{200b}me"
+}
+
+// All of these look like one space.
+table Gap | written: Str {
+  space   | " "
+  wide    | " \t "
+  pasted  | "\u{a0}\u{200e}"
+}
+
+test "the end of a move's range is never dropped, though a chore's is" (
+  day: time.DayNumber,
+  gap: Gap,
+  start: time.TimeOfDay,
+  end: time.TimeOfDay,
+  move: Move,
+) {
+  from = "{time.Date.from_day_number(day)}{gap.written}{hours_and_minutes(start)}"
+  until = hours_and_minutes(end)
+  for ending in [until[..], until[..2], until.replace(":", ""), "24:00", "5pm", ""] {
+    expect complaint("when,who,what\n1970-01-01,Al,bins\n{from}-{ending},Al,{move.written}")
+      == "line 3: a move takes one time, not a range, so write separate away and back lines"
+  }
+
+  for job_and_kind in ["bins,", ",", "{move.written},tidying"] {
+    expect parse("when,who,what,kind\n{from}-{until},Al,{job_and_kind}")
+      == parse("when,who,what,kind\n{from},Al,{job_and_kind}")
+  }
+}
+
+test "a move's offset is ignored if it has a T, seconds or no minus sign" (
+  day: time.DayNumber,
+  clock: time.TimeOfDay,
+  move: Move,
+) {
+  (date, minute) = (time.Date.from_day_number(day), hours_and_minutes(clock))
+  for offset in offsets {
+    var times: List<Text> = ["{date}T{minute}{offset}", "{date} {minute}:00{offset}"]
+    if not offset.starts_with("-") { times.push("{date} {minute}{offset}") }
+    for when in times {
+      log = with_header("1970-01-01,Al,\n{when},Al,{move.written}")
+      expect log.people[0].entries.map(entry => Int(entry.at()))
+        == [day * 86_400 + clock.hour * 3600 + clock.minute * 60]
+    }
+  }
 }
 
 test "a line of spaces is skipped" {
