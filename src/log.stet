@@ -51,6 +51,7 @@ pub type Problem =
   | bad_csv(csv.ParseError)
   | missing_column(Text)
   | bad_time(line: Int, written: Text)
+  | move_with_range(line: Int)
   | no_name(line: Int)
   | lines_run_together(line: Int)
   | no_dates
@@ -64,6 +65,8 @@ Problem is Shown {
         "the first line must name the columns when,who,what, but has no {name}"
       :bad_time(line, written) =>
         "line {line}: expected a time like 2027-01-04 or 2027-01-04 18:30, not {written}"
+      :move_with_range(line) =>
+        "line {line}: a move takes one time, not a range, so write separate away and back lines"
       :no_name(line) => "line {line}: it doesn't say who"
       :lines_run_together(line) =>
         "line {line}: a quote mark joins this line to a later one, which would be lost"
@@ -128,6 +131,15 @@ fn parse_time(text: Str) -> Second? {
   day = try time.Date.parse(date)
   time_of_day = try time.TimeOfDay.parse(try without_offset(clock else "12:00"))
   day.day_number() * seconds_per_day + time_of_day.ms_since_midnight() / 1000
+}
+
+// Returns the start of a time like "2027-01-04 09:00-17:00". That could be an offset too, but it's
+// how people write a range, where a program would write a T or the seconds.
+fn start_of_range(text: Str) -> Second? {
+  visible = without_invisibles(text)
+  (date, some(hours)) = visible.cut(' ') else return none
+  (clock, some(_)) = hours.cut('-') else return none
+  if clock.size == "09:00".size { parse_time("{date} {clock}") } else { none }
 }
 
 // U+2800 is a Braille cell with no dots, which people paste where a space isn't allowed.
@@ -259,6 +271,12 @@ fn read_rows(text: Str) -> Log {
     job = tidy(rows.get("what"))
     kind = tidy(rows.get("kind"))
     if written.is_empty() and job.is_empty() and kind.is_empty() { continue }
+
+    // Without its end, a day out would last for good.
+    if start_of_range(written) is some(start)
+        and entry_of(start, job, kind) is some(:away(_) | :back(_)) {
+      fail Problem.move_with_range(rows.line)
+    }
 
     at = parse_time(written) else fail Problem.bad_time(rows.line, written)
     entry = entry_of(at, job, kind)
