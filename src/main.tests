@@ -473,3 +473,24 @@ test "a chore's range counts at its start, and a move may still have an offset" 
     expect titles(svg, "prize") == ["Mum"] and titles(svg, "suitcase").is_empty()
   })
 }
+
+// A log may end each line in its own way.
+
+test "nobody vanishes from a log with a blank first line and mixed line ends" with scenarios {
+  text =
+    "\nwhen,who,what,note\r2027-01-04,Mum,cooked,\n2027-01-05,Sam,bins,\r2027-01-06,Dad,mowed,\n"
+  with_tool(() => {
+    svg = saved_poster(text, "")
+    expect insects(svg)
+      == ["Dad: 1 chore (60, 12)", "Mum: 1 chore (12, 60)", "Sam: 1 chore (36, 36)"]
+    expect titles(svg, "prize").sorted() == ["Dad", "Mum", "Sam"]
+  })
+}
+
+test "a CR in a quoted cell counts as a line end" with scenarios {
+  text = "when,who,what\r2027-01-04,Mum,\"cooked\rand served\"\r\n2027-01-05,Sam,bins\n2027-01-66,Dad,mowed\r"
+  with_tool(() => {
+    expect run_command("-", input: text)
+      == refusal("line 5: expected a time like 2027-01-04 or 2027-01-04 18:30, not 2027-01-66")
+  })
+}
