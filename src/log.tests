@@ -458,3 +458,58 @@ fn complaint(text: Str) -> Text {
   _ = parse(text) catch problem { return "{problem}" }
   "none"
 }
+
+// Lines of all sorts, good and flawed. A quoted cell runs from `opening` to `closing`.
+table Scrap | written: Str {
+  empty     | ""
+  spaces    | " \t"
+  chore     | "2027-01-04,Mum,cooked,"
+  noted     | "2027-01-05,Sam,bins,\"late\" "
+  move      | "2027-01-06,Dad,away,"
+  resident  | ",Gran,,"
+  opening   | "2027-01-07,Al,\"washed"
+  middle    | "and dried"
+  closing   | "and folded\","
+  mistyped  | "2027-01-66,Dad,mowed,"
+}
+
+type Scraps = List<(Scrap, LineBreak)> where it.size <= 12
+
+// Returns the log with its own line ends, and then with LF throughout.
+fn both_ways(lines: [(Text, LineBreak)]) -> (Text, Text) {
+  var mixed = "", plain = ""
+  for (line, end) in lines {
+    // An LF straight after a CR would be part of that line end, and not one of its own.
+    is_ambiguous = mixed.ends_with("\r") and line.is_empty() and end is :lf
+    mixed.add(line + if is_ambiguous { "\r\n" } else { end.written })
+    plain.add(line + "\n")
+  }
+
+  (mixed, plain)
+}
+
+fn check_line_ends(lines: [(Text, LineBreak)]) {
+  (mixed, plain) = both_ways(lines)
+  expect complaint(mixed) == complaint(plain) and has_header(mixed) == has_header(plain)
+  if complaint(plain) == "none" { expect parse(mixed) == parse(plain) }
+}
+
+test "any mix of line ends gives the log or the complaint that LF does" (
+  blanks_above: List<LineBreak>,
+  header_end: LineBreak,
+  separator: Separator,
+  scraps: Scraps,
+) {
+  lines: List<(Text, LineBreak)> = blanks_above.map(end => ("", end))
+    + [("when,who,what,note", header_end)]
+    + scraps.map(((scrap, end)) => (scrap.written, end))
+  check_line_ends(lines.map(((line, end)) => (line.replace(",", separator.written), end)))
+}
+
+test "every line end counts once, in a quoted cell or out of it" (ends: [LineBreak; 8]) {
+  scraps: List<Scrap> = [:opening, :empty, :closing, :empty, :chore, :mistyped]
+  written: List<Text> = ["", "when,who,what,note"] + scraps.map(scrap => scrap.written)
+  lines = List.filled_by(8, i => (written[i], ends[i]))
+  expect parse(both_ways(lines).0) fails Problem.bad_time(8, _)
+  expect jobs(parse(both_ways(lines[..7]).0)) == ["Al: washed and folded", "Mum: cooked"]
+}
