@@ -7,9 +7,8 @@ pub const seconds_per_day = 86_400
 
 const required_columns = ["when", "who", "what"]
 const separators: List<csv.Separator> = [',', ';', '\t', '|']
-const leniency = csv.Leniency { quotes: :allow_bare, trim_around_quotes: true, allow_lone_cr: true }
+const leniency = csv.Leniency { quotes: :allow_bare, trim_around_quotes: true }
 const byte_order_mark = "\u{feff}"
-const line_ends = ascii_set("\r\n")
 const blanks = ascii_set(" \t")
 const offset_starts = ascii_set("+-Zz")
 
@@ -166,10 +165,14 @@ fn without_invisibles(text: Str) -> Text {
   unicode.split_where(text, unicode.is_default_ignorable).join("")
 }
 
+// LF, CRLF and CR each end one line, even in a quoted cell. This is done to a log first, so the
+// rest of the reading only knows LF.
+fn with_lf_ends(text: Str) -> Text { text.replace("\r\n", "\n").replace("\r", "\n") }
+
 // To CSV, two stray quote marks make one cell of all that's between them. If that takes in another
 // row, the cell has both a line break and a separator.
 fn has_swallowed_a_line(row: [Text], separator: csv.Separator) -> Bool {
-  row.any(cell => cell.has(separator) and cell.find_in(line_ends) is not none)
+  row.any(cell => cell.has(separator) and cell.has('\n'))
 }
 
 fn check_next_row(edit scout: csv.Reader, separator: csv.Separator) {
@@ -182,9 +185,9 @@ fn check_next_row(edit scout: csv.Reader, separator: csv.Separator) {
 fn with_blank_lines_emptied(text: Str) -> Text {
   var kept = "", rest = text.trim_prefix(byte_order_mark), is_in_quotes = false
   while not rest.is_empty() {
-    line = rest[..rest.find_in(line_ends).map(end => end + 1) else rest.size]
+    line = rest[..rest.find('\n').map(end => end + 1) else rest.size]
     bare = line.trim_chars(blanks)
-    kept.add(if not is_in_quotes and bare is "" | "\r" | "\n" { bare } else { line })
+    kept.add(if not is_in_quotes and bare is "" | "\n" { bare } else { line })
     if line.count("\"") % 2 == 1 { is_in_quotes = not is_in_quotes }
     rest = rest[line.size..]
   }
@@ -215,12 +218,12 @@ fn separator_of(text: Str) -> csv.Separator? {
 
 // A log that has no such separator will be refused, and a guess helps to say why.
 fn guess_separator(text: Str) -> csv.Separator {
-  lines = text.trim_prefix(byte_order_mark).split_in(line_ends).filter(line => not line.is_blank())
+  lines = text.trim_prefix(byte_order_mark).split('\n').filter(line => not line.is_blank())
   separators.first_where(separator => has_swallowed_a_line(first_row(text, separator), separator))
     else csv.guess_separator(lines.join("\n"))
 }
 
-pub fn has_header(text: Str) -> Bool { separator_of(text) is not none }
+pub fn has_header(text: Str) -> Bool { separator_of(with_lf_ends(text)) is not none }
 
 fn entry_of(at: Second, job: Str, kind: Str) -> Entry? {
   if not kind.is_empty() { return :deed(Deed { at, job, kind }) }
@@ -303,5 +306,5 @@ pub fn parse(text: Str) -> Log {
     every person in result.people { covers(result.period, person) }
   }
 
-  read_rows(text) catch csv.ParseError(error) { fail Problem.bad_csv(error) }
+  read_rows(with_lf_ends(text)) catch csv.ParseError(error) { fail Problem.bad_csv(error) }
 }
