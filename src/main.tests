@@ -119,7 +119,7 @@ test "a bad log is explained, and last week's poster is kept" with scenarios {
       == refusal("line 4: a row has a different number of cells than the header")
     expect run_command("absent.csv") == refusal("\"absent.csv\": no such file or folder")
     write_file("latin.csv", [0xe9])
-    expect run_command("latin.csv") == refusal("the log isn't UTF-8 text")
+    expect run_command("latin.csv") == refusal("line 1: the log isn't UTF-8 text")
   })
 }
 
@@ -492,5 +492,20 @@ test "a CR in a quoted cell counts as a line end" with scenarios {
   with_tool(() => {
     expect run_command("-", input: text)
       == refusal("line 5: expected a time like 2027-01-04 or 2027-01-04 18:30, not 2027-01-66")
+  })
+}
+
+// A spreadsheet may save a log in another encoding.
+
+fn outcome_for(contents: [u8]) -> CommandResult {
+  write_file("log.csv", contents)
+  run_command("log.csv")
+}
+
+test "a Windows apostrophe is reported with its line" with scenarios {
+  start = "when,who,what\n2027-01-04,Mum,cooked\n2027-01-05,Sam,made Dad"
+  with_tool(() => {
+    expect outcome_for(concat([start, [0x92], "s tea\n"]))
+      == refusal("line 3: the log isn't UTF-8 text")
   })
 }
