@@ -509,3 +509,39 @@ test "a Windows apostrophe is reported with its line" with scenarios {
       == refusal("line 3: the log isn't UTF-8 text")
   })
 }
+
+// A stray byte, a character that's cut short, one that's too long, and half of a UTF-16 pair.
+const bad_bytes: List<List<u8>> = [[0x92], [0xff], [0xe2, 0x80], [0xc0, 0xaf], [0xed, 0xa0, 0x80]]
+
+// Some of these are flawed, or leave a quote open.
+table Words | written: Str {
+  header    | "when,who,what"
+  chore     | "2027-01-04,Zoë,made Dad’s tea"
+  opening   | "2027-01-05,美咲,\"cooked"
+  mistyped  | "soon,Al"
+  spaces    | " "
+}
+
+table Ending | written: Str | lines: Int {
+  lf         | "\n"         | 1
+  cr_lf      | "\r\n"       | 1
+  cr         | "\r"         | 1
+  lf_then_cr | "\n\r"       | 2
+  cr_cr_lf   | "\r\r\n"     | 2
+}
+
+test "the first bad byte's line is named, whatever else is wrong with the log" (
+  above: List<(Words, Ending)>,
+  beside: Words?,
+  choice: u8,
+  is_last: Bool,
+) with scenarios {
+  start = above.map(((words, end)) => "{words.written}{end.written}").join("")
+  bad = bad_bytes[Int(choice) % bad_bytes.size]
+  rest: List<u8> = if is_last { [] } else { concat(["\r\nand another ", bad, "\n"]) }
+  line = 1 + above.sum(((_, end)) => end.lines)
+  with_tool(() => {
+    expect outcome_for(concat([start, beside?.written else "", bad, rest]))
+      == refusal("line {line}: the log isn't UTF-8 text")
+  })
+}
