@@ -47,6 +47,7 @@ spec fn is_whole_days(period: Period) -> Bool {
 }
 
 pub type Problem =
+  | not_utf8(line: Int)
   | bad_csv(csv.ParseError)
   | missing_column(Text)
   | bad_time(line: Int, written: Text)
@@ -59,6 +60,7 @@ pub type Problem =
 Problem is Shown {
   fn text(self) -> LogLine {
     match self {
+      :not_utf8(line) => "line {line}: the log isn't UTF-8 text"
       :bad_csv(error) => "line {error.line}: {error.kind.message()}"
       :missing_column(name) =>
         "the first line must name the columns when,who,what, but has no {name}"
@@ -295,6 +297,13 @@ fn read_rows(text: Str) -> Log {
   }
 
   Log { people: people.values(), period: days }
+}
+
+pub fn decode(contents: [u8]) -> Str {
+  contents.utf8() else {
+    bad = contents.find_invalid_utf8() else panic("some byte isn't UTF-8")
+    fail Problem.not_utf8(with_lf_ends(contents[..bad].utf8_lossy()).count("\n") + 1)
+  }
 }
 
 pub fn parse(text: Str) -> Log {

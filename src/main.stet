@@ -50,12 +50,11 @@ fn Options.choice(self) -> days.Choice {
   :between(@from, @to)
 }
 
-type Failure = not_utf8 | out_is_the_log | out_is_a_log | out_is_not_a_picture
+type Failure = out_is_the_log | out_is_a_log | out_is_not_a_picture
 
 Failure is Shown {
   fn text(self) -> LogLine {
     match self {
-      :not_utf8 => "the log isn't UTF-8 text"
       :out_is_the_log => "--out is the log itself"
       :out_is_a_log => "--out is a chore log, which would be lost"
       :out_is_not_a_picture => "--out isn't an earlier picture, and would be lost"
@@ -104,7 +103,7 @@ fn run(options: Options) {
   }
 
   contents = io.reader_or_stdin(source).read_all()
-  text = contents.utf8() else fail Failure.not_utf8
+  text = log.decode(contents)
   svg = poster.paint(log.parse(text), options.title, options.seed, options.choice())
 
   // This comes last, since a file may be written while we wait for the log.
