@@ -210,3 +210,50 @@ test "time away grows no foliage, and the rest is in its place" (family: Traveli
   check_postures(portrait)
   check_layers(portrait)
 }
+
+// Returns a line for each of these days, which count from 1 January 2026.
+fn daily(days: [Int], rest: Str) -> Text {
+  days.map(day => "{log.date_of((20_454 + day) * 86_400)} {rest}\n").join("")
+}
+
+fn days_from(first: Int, last: Int) -> List<Int> {
+  List.filled_by(last + 1 - first, i => first + i)
+}
+
+// Returns the pieces of each clump whose title starts this way.
+fn pieces_of(svg: Str, title: Str) -> List<Stamp> {
+  defined = definitions(svg)
+  groups(svg, "foliage")
+    .filter(clump => clump.title.starts_with(title))
+    .flat_map(clump => clump.stamps(defined))
+}
+
+fn tallies(svg: Str, names: [Str]) -> List<Int> {
+  names.map(name => groups(svg, "segment").count(segment => segment.title.starts_with(name)))
+}
+
+test "a four-day lapse shows on a whole year's poster with no idlest" {
+  text = "when,who,what\n"
+    + daily(days_from(0, 149) + days_from(153, 364), "18:00,Mum,cooked")
+    + daily(days_from(0, 119), "18:00,Ella,washing up")
+    + "2026-04-30 19:00,Ella,away\n"
+  svg = poster.paint(log.parse(text), "Us", 1)
+  expect tallies(svg, ["Mum", "Ella"]) == [362, 120]
+  expect groups(svg, "prize").map(prize => prize.title) == ["Mum"]
+  expect groups(svg, "name").map(name => name.title).sorted() == ["Ella", "Mum"]
+  expect area(pieces_of(svg, "Mum")).is_near(85, 1e-9)
+
+  clump = pieces_of(svg, "Mum: nothing for 96 h")
+  expect clump.size == 4 and clump.count(piece => piece.scale == 1) == 3
+}
+
+test "of two who tie, the leafier has half a shrub's worth" {
+  text = "when,who,what\n"
+    + daily(days_from(365, 374) + days_from(378, 395), "18:00,Mum,cooked")
+    + daily(days_from(366, 393), "19:00,Jo,washing up")
+  svg = poster.paint(log.parse(text), "Us", 1)
+  expect tallies(svg, ["Mum", "Jo"]) == [28, 28]
+  expect groups(svg, "prize").map(prize => prize.title).sorted() == ["Jo", "Mum"]
+  expect area(pieces_of(svg, "Mum")).is_near(85, 1e-9)
+  expect 0 < area(pieces_of(svg, "Jo")) < 84
+}
