@@ -17,7 +17,7 @@ const names: List<Text> = [
 ]
 
 // Every log covers the whole of February 2027.
-const month = 28 * 24 * 60
+pub const month = 28 * 24 * 60
 
 // When in the month someone's chores are done.
 pub type Habit = steady | early | late | holiday | slowing

@@ -97,6 +97,32 @@ test "a longer lapse has more foliage, and equal ones have the same" (family: Fa
 
 test "so they do in awkward households" { check_amounts(each_awkward_portrait()) }
 
+fn check_leafiest(portrait: Portrait) {
+  squares = portrait.sitters.map(sitter => sitter.lapses().sum(lapse => lapse * lapse))
+  most_squares = squares.max() else panic("somebody is at home")
+  if most_squares == 0 { return }
+  areas =
+    portrait.sitters.map(sitter => clumps_of(portrait, sitter).sum(clump => area(clump.pieces)))
+  most = areas.max() else panic("somebody is at home")
+  expect most > 85 - 1e-9
+
+  // With no idlest, they only have more if a shrub is a lapse of the whole month.
+  if portrait.sitters.any(sitter => portrait.did_least(sitter)) { return }
+  by_month = 170 * F64(most_squares) / F64(families.month * families.month)
+  expect most.is_near(max(by_month, 85), 1e-9)
+}
+
+test "if anyone has a lapse, somebody has half a shrub" (family: TravelingFamily) {
+  check_leafiest(family.portrait())
+}
+
+test "so they do if everyone ties" (family: Family) {
+  people = family.people.map(((_, habit)) => (family.people[0].0, habit))
+  check_leafiest(Family { ..family, people }.portrait())
+}
+
+test "and in awkward households" { check_leafiest(each_awkward_portrait()) }
+
 test "one more second shows in the file, in a day or in 10,000 years" {
   (first, last) = each(("2027-01-04", "2027-01-04"), ("0000-01-01", "9999-12-31"))
   text = "when,who,what\n{first} 00:00:01,Al,a\n{first} 00:00:02,Bo,a\n{last},Cy,\n"

@@ -42,6 +42,17 @@ pub fn choose_scale(span: Lapse, everyone: [i128], idlest: [i128]) -> Scale {
 
   claim idlest.is_empty() or every other in everyone { other <= 2 * result }
 
+  // With no idlest, a shrub is a lapse of the whole span. The scale is only ever more generous than
+  // that so as to bring the leafiest up to half a shrub, and no further.
+  claim if idlest.is_empty() {
+    result == span * span or (result < span * span and every own in everyone { 2 * own <= result })
+  }
+
+  // If anyone has a lapse, somebody has at least half a shrub.
+  claim if (any own in everyone { own > 0 }) and (every own in idlest { everyone.has(own) }) {
+    any own in everyone { 2 * own >= result }
+  }
+
   wanted = idlest.min() else return idleness([span])
   leafiest = everyone.max() else panic("the idlest are among everyone")
   scale = max(wanted, (leafiest + 1) / 2)

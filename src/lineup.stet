@@ -295,6 +295,11 @@ pub fn Lineup.new(family: Household, seed: u64) -> Lineup {
         })
   }
 
+  // No poster is bare: if anyone has a lapse, somebody has at least half a shrub's worth.
+  claim if any figure in result.figures { growth.idleness(figure.member.lapses) > 0 } {
+    any figure in result.figures { 2 * growth.idleness(figure.member.lapses) >= result.scale }
+  }
+
   // Only the idlest crouch, and just when each of them has at least half a shrub, and a crouch is
   // still taller than all who did less.
   claim every figure in result.figures {
