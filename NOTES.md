@@ -65,7 +65,8 @@
 - A line that's empty, or has only spaces and tabs, is skipped, even above the header. It still
   counts in line numbers.
 - Foliage goes by the square of the lapse. The scale gives the idlest a whole shrub, unless that
-  would give somebody more than two. With no idlest, a shrub is a lapse of all the poster's time.
+  would give somebody more than two. With no idlest, a shrub is a lapse of all the poster's time,
+  unless that leaves everyone with less than half a shrub. Then the leafiest has just half.
 - Buds count toward the half shrub that each of the idlest needs to crouch. When they stand, they
   have legs and drooping antennae, and they neither jostle nor are jostled.
 - The idlest also stand if a crouch wouldn't hold their heads above everyone who did fewer chores,

@@ -53,9 +53,12 @@ pub fn choose_scale(span: Lapse, everyone: [i128], idlest: [i128]) -> Scale {
     any own in everyone { 2 * own >= result }
   }
 
-  wanted = idlest.min() else return idleness([span])
-  leafiest = everyone.max() else panic("the idlest are among everyone")
-  scale = max(wanted, (leafiest + 1) / 2)
+  leafiest = everyone.max() else panic("somebody is at home")
+  scale = match idlest.min() {
+    some(wanted) => max(wanted, (leafiest + 1) / 2)
+    none => min(idleness([span]), 2 * leafiest)
+  }
+
   if scale == 0 { 1 } else { scale }  // If nobody has a lapse, any scale will do.
 }
 

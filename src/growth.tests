@@ -27,7 +27,8 @@ test "a household that's always busy has a shrub too, though some of it is buds"
   expect pieces([List.filled(60, day / 2), List.filled(30, day)]) == [60, 150]
 }
 
-expect choose_scale(10, [20, 100], []) == 100
+expect choose_scale(10, [20, each(50, 100)], []) == 100
+expect choose_scale(10, [20, 49], []) == 98
 expect choose_scale(10, [20, 0], [0]) == 10
 expect not gives_cover(choose_scale(10, [0, 0], [0]), [0])
 expect gives_cover(100, [50, 200]) and not gives_cover(100, [49, 200])
