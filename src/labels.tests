@@ -1,7 +1,9 @@
 // These tests read the names and the tallies from the strokes in the finished SVG.
 import ./families { Family, Portrait, Sitter, TravelingFamily, each_awkward_portrait }
 import ./handwriting { Line, read_lines }
+import ./log
 import ./picture { Mark, extent, groups, page_of }
+import ./poster
 
 data Label { name: List<Line>, tally: List<Line>, arrow: List<Mark> }
 
@@ -93,4 +95,20 @@ test "so do those of travelers, and the absent are named once" (family: Travelin
   expect groups(portrait.svg, "absent")
       .flat_map(list => list.title.trim_prefix("Away: ").split_text(", ").map(name => "{name}"))
     == portrait.absent
+}
+
+test "Dad's label and arrow are clear of Mum's plunger" {
+  text = """
+    when,who,what
+    2027-01-04,Dad,
+    2027-01-09 12:00,Mum,cooked
+    2027-01-10 12:00,Mum,bins
+    2027-01-10 17:00,Mum,ironing
+    """
+  svg = poster.paint(log.parse(text), "Our Family", 2)
+  [mum, dad] = groups(svg, "name") else panic("there are two labels")
+  [prize] = groups(svg, "prize") else panic("there's one prize")
+  expect (mum.title, dad.title, prize.title) == ("Mum", "Dad (we think)", "Mum")
+  expect groups(svg, "segment").size == 3
+  expect not dad.marks().any(mark => mark.box().overlaps(extent(prize.marks())))
 }
