@@ -60,11 +60,10 @@ fn check_place(portrait: Portrait, sitter: Sitter, label: Label) {
 }
 
 fn check_labels(portrait: Portrait) {
-  // These are what a label has to keep clear of.
-  var taken = ["face", "key", "suitcase", "absent"]
+  // These are what a label has to keep clear of. A crown is part of a face, and rays of a prize.
+  var taken = ["face", "prize", "key", "suitcase", "absent"]
     .flat_map(class => groups(portrait.svg, class))
     .map(group => extent(group.marks()))
-  prizes = groups(portrait.svg, "prize").map(group => extent(group.marks()))
 
   for sitter in portrait.sitters {
     label = label_of(portrait, sitter)
@@ -75,7 +74,6 @@ fn check_labels(portrait: Portrait) {
     for box in boxes {
       expect page_of(portrait.svg).contains(box)
       expect not taken.any(other => other.overlaps(box))
-      expect portrait.is_shrub(sitter) or not prizes.any(prize => prize.overlaps(box))
     }
 
     taken.extend(boxes)
@@ -95,6 +93,29 @@ test "so do those of travelers, and the absent are named once" (family: Travelin
   expect groups(portrait.svg, "absent")
       .flat_map(list => list.title.trim_prefix("Away: ").split_text(", ").map(name => "{name}"))
     == portrait.absent
+}
+
+// A short winner holds the prize about as high as the idlest's label.
+type FewChores = Int where 0 <= it <= 6
+type FewPeople = List<(FewChores, families.Habit)> where 2 <= it.size <= 5
+
+test "labels and arrows are clear of a short winner's prize" (
+  people: FewPeople,
+  first_name: u8,
+  seed: u64,
+) {
+  check_labels(
+    Family { people: people.map(((chores, habit)) => (chores, habit)), first_name, seed }.portrait()
+  )
+}
+
+// A longer name has more rows, and so reaches a taller winner's prize. If the winner's chores all
+// come early, the idlest may have too little foliage to crouch.
+test "and of any winner's, whatever the name, crouching or standing" {
+  (most, first_name) = (each(1..=10), each(0, 2, 3, 5))
+  people: List<(families.Chores, families.Habit)> =
+    each([(most, :steady), (0, :steady)], [(most, :early), (most - 1, :steady)])
+  check_labels(Family { people, first_name: u8(first_name), seed: u64(most) }.portrait())
 }
 
 test "Dad's label and arrow are clear of Mum's plunger" {
