@@ -28,6 +28,7 @@
     or the key.
 12. If I was away for more than half of the poster's time, I'm never labeled "(we think)".
 13. If nobody with an insect is excused, the rule about excuses changes nothing on the poster.
+14. No name, label or arrow lies on a crown, a plunger or its rays, with any seed.
 
 ## Other rules
 - Segments go in time order. Chores at the same second keep the log's order.
@@ -77,8 +78,9 @@
 - The keenest stand in the middle. A shrub crouches, so its height understates its chores, and
   leaves may partly hide its segments, but nobody else's. The number under each insect is exact.
 - Segments shrink so that the tallest insect fits, and are plain bands beyond 78 chores. Bands too
-  thin to see blend into a sample of their colors. The poster widens for more people and longer
-  names, but not for tallies, which touch from about 200,000 chores each.
+  thin to see blend into a sample of their colors. The poster widens for more people, for longer
+  names and to keep the idlest's label clear of a prize, but not for tallies, which touch from about
+  200,000 chores each.
 - There are 14 crayons for kinds. Beyond that, the rarest unrecognized kinds are gray "odd jobs".
   A kind that's too wide for the key goes on several lines.
 - Names are hand-lettered in the Latin alphabet, with the common accents. A line with any other

@@ -27,7 +27,8 @@ const crouch_reach = 74.0
 const shrub_guess_height = 520.0
 const arrow_room = 320.0  // From an upright neck to the label over it.
 const min_poster_width = 1100
-const side_margin = 140  // For the foliage and the prize, which reach out of their columns.
+const side_margin = 140   // For the foliage and the prize, which reach out of their columns.
+const prize_room = 150.0  // For a plunger's last ray, and an accent that sticks out of a label.
 
 // `joints` run from the tail to the neck.
 pub data Figure {
@@ -248,15 +249,44 @@ fn name_rows(name: Str, standing: Standing) -> List<Text> {
   rows
 }
 
-// A column widens for a long name, for a suitcase, and for the foliage of a long lapse.
-fn column_width(member: Member, standing: Standing, posture: Posture, scale: growth.Scale) -> Size {
+// How far above the ground the label over one of the idlest ends.
+fn guess_top(member: Member, guess_height: F64) -> F64 {
+  claim if guess_height >= 0 { result >= 0 }
+
+  guess_height + F64(name_rows(member.name, :idlest).size) * name_row_height
+}
+
+// A prize reaches into the next column on the right. It's held above its winner's neck, which
+// swaying lowers by less than a segment.
+fn is_prize_near_guess(
+  members: [Member],
+  standings: [Standing],
+  seat: Int,
+  segment: F64,
+  guess_height: F64,
+) -> Bool {
+  if standings[seat] is not :idlest or standings.get(seat - 1) is not some(:winner) { return false }
+  lowest_neck = tail_clearance + F64(members[seat - 1].deeds.size - 1) * segment
+  lowest_neck < guess_top(members[seat], guess_height)
+}
+
+// A column widens for a long name, for a suitcase, for the foliage of a long lapse, and to keep a
+// label clear of the prize next door.
+fn column_width(
+  member: Member,
+  standing: Standing,
+  posture: Posture,
+  scale: growth.Scale,
+  is_by_prize: Bool,
+) -> Size {
   longest_lapse = member.lapses.max() else panic("everyone has a lapse")
   var width = max(200, 1.6 * growth.radius(growth.grow(longest_lapse, scale).pieces))
   if member.days_away() > 0 { width = max(width, 300) }
   if standing is :idlest { width = max(width, 340) }
 
-  // The label over an upright head is as high as a neighbor's prize and foliage.
-  spare = if standing is :idlest and posture is :upright { 2 * F64(side_margin) } else { 44.0 }
+  // The label over an upright head is as high as a neighbor's foliage.
+  var spare = if standing is :idlest and posture is :upright { 2 * F64(side_margin) } else { 44.0 }
+  if is_by_prize { spare = 2 * prize_room }
   for row in name_rows(member.name, standing) {
     width = max(width, lettering.width_of(row, name_size) + spare)
   }
@@ -364,10 +394,13 @@ pub fn Lineup.new(family: Household, seed: u64) -> Lineup {
 
   postures = standings.map(standing => spine.posture_of(standing, may_crouch))
 
-  widths =
-    List.filled_by(members.size, i => column_width(members[i], standings[i], postures[i], scale))
-  width = max(widths.sum() + 2 * side_margin, min_poster_width)
   guess_height = guess_height_of(may_crouch, F64(idle_count) * segment)
+  widths = List.filled_by(members.size, i => {
+    is_by_prize = is_prize_near_guess(members, standings, i, segment, guess_height)
+    column_width(members[i], standings[i], postures[i], scale, is_by_prize)
+  })
+
+  width = max(widths.sum() + 2 * side_margin, min_poster_width)
   prove if most <= 1e6 {
     0 <= F64(idle_count) <= most and 9e-4 <= segment <= max_segment
   }
@@ -378,11 +411,11 @@ pub fn Lineup.new(family: Household, seed: u64) -> Lineup {
     invariant if most <= 1e6 { height >= 0 }
 
     if standing is not :idlest { continue }
-    height =
-      max(height, guess_height + F64(name_rows(members[i].name, standing).size) * name_row_height)
+    height = max(height, guess_top(members[i], guess_height))
   }
 
   ground = title_height + height
+  prove if most <= 1e6 { ground >= 100 }
 
   var dice = random.new(seed), figures = List<Figure>()
   spec is_in_limits = ground <= 1e9 and every count in counts { count <= 1_000_000 }
@@ -417,6 +450,9 @@ pub fn Lineup.new(family: Household, seed: u64) -> Lineup {
   }
 
   prove figures.map(figure => figure.member) == members
+  prove every j in 0..members.size { growth.idleness(figures[j].member.lapses) == idleness[j] }
+  prove (every figure in figures { growth.idleness(figure.member.lapses) <= 0 })
+    or any j in 0..members.size { 2 * idleness[j] >= scale }
 
   // These restate the standings and the postures in terms of the figures, as the claims do.
   prove every j, effort in efforts {
