@@ -1,19 +1,14 @@
 # Notes
 
 ## Open questions about the spec
-- **May the idlest crouch lower than someone excused who did fewer chores?** The ticket makes the
-  idlest a shrub, as before, but a shrub crouches, and rule 3 says that more chores stand taller. We
-  keep rule 3. Where a crouch would break it, the idlest stand upright, as they do with too little
-  foliage, and still have the sleepy eyes, the arrow and "(we think)".
-- **Do antennae count toward height?** We go by heads. The idlest's antennae droop and the excused's
-  strain upward, as the ticket has them, so an excused person's tips can be the higher, though they
-  did fewer chores.
+None.
 
 ## Rules that must always hold
 1. Every chore that I did in the poster's days is one segment of my body, oldest at the tail, in its
    kind's color. I get nobody else's.
 2. All segments on the poster are the same length.
-3. If I did more than you, I stand taller than you, however we pose.
+3. If I did more than you, I stand taller than you, however we pose. Height goes by heads, and not
+   by antennae, so the idlest's drooping tips may be below those of someone excused who did fewer.
 4. A longer lapse grows more foliage than a shorter one, whoever it belongs to. Foliage compares
    within one poster, since each has its own scale.
 5. Every insect's face and name can be seen, whether the idlest stands or crouches.
@@ -70,8 +65,9 @@
   unless that leaves everyone with less than half a shrub. Then the leafiest has just half.
 - Buds count toward the half shrub that each of the idlest needs to crouch. When they stand, they
   have legs and drooping antennae, and they neither jostle nor are jostled.
-- The idlest also stand if a crouch wouldn't hold their heads above everyone who did fewer chores,
-  by the fifth of a segment that one more chore is always worth.
+- The idlest also stand upright where a crouch wouldn't keep their rank. It has to hold their heads
+  above everyone who did fewer chores, by the fifth of a segment that one more chore is always
+  worth.
 - A shrub's foliage leans toward its eyes, and its small clumps spread out around them. A big clump
   near the tail rests on the grass. Their twigs still start at the quiet joint.
 - Two people who tie may differ in height, by less than a segment, since their poses differ.
