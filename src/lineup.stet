@@ -285,12 +285,12 @@ fn column_width(
   if standing is :idlest { width = max(width, 340) }
 
   // The label over an upright head is as high as a neighbor's foliage.
-  var spare = if standing is :idlest and posture is :upright { 2 * F64(side_margin) } else { 44.0 }
-  if is_by_prize { spare = 2 * prize_room }
+  spare = if standing is :idlest and posture is :upright { 2 * F64(side_margin) } else { 44.0 }
   for row in name_rows(member.name, standing) {
     width = max(width, lettering.width_of(row, name_size) + spare)
   }
 
+  if is_by_prize { width += 2 * prize_room - spare }
   whole(width)
 }
 

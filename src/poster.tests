@@ -224,6 +224,13 @@ test "an invisible character changes no insect, wherever it is in the log" (
     == stripes(text)
 }
 
+// U+115F needs a font, where it takes enough room to make the name wider than "(we think)".
+test "nor does one in the name of a shrub beside the prize" {
+  chores = ",a\n2027-02-02,Mary Jo,a\n2027-02-03,Al,a\n2027-02-04,Al,a\n2027-02-05,Al,a\n"
+  start = "when,who,what\n2027-02-01 09:30,"
+  expect stripes("{start}\u{115f}Mary Jo{chores}") == stripes("{start}Mary Jo{chores}")
+}
+
 test "Dad isn't folded into a box when Gran has all of the foliage" {
   var text = "when,who,what\n"
   for week in 0..52 {
