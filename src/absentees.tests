@@ -33,6 +33,12 @@ test "a long list breaks between names" {
   expect written.join(" ") == "Away: {names.join(", ")}"
 }
 
+test "a name that just fills a line leaves its comma for the next" {
+  long = "Élodie{"W".repeat(15)}美咲{"W".repeat(15)}Élodie1"
+  expect list_on(poster_without([long, "Élodie2"])).map(line => line.text)
+    == ["Away:", long, ", Élodie2"]
+}
+
 table Syllable | written: Str {
   plain        | "Gran"
   spaced       | "Aunt Peggy "

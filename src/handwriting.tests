@@ -112,13 +112,27 @@ fn readings(ink: [Point]) -> List<Reading> {
   best
 }
 
+// The first glyph on a line has none before it to give its height, so this goes by the next one.
+fn reread(first: Sighting, ink: [Point], next: Sighting?) -> Sighting {
+  alike = glyphs.filter(glyph => glyph.strokes == first.glyph.strokes)
+  options = alike.filter_map(glyph => sighting(glyph, ink))
+  options.min_by(seen => seen.error + (drift(next, seen) else min_line_spacing))
+    else panic("the first reading is among them")
+}
+
 // Splits the marks into glyphs. Those that are part of none have no sighting.
 fn letters(marks: [Mark], size: F64) -> List<(List<Mark>, Sighting?)> {
-  best = readings(marks.flat_map(mark => samples(mark.points.map(at => at * 14 / size))))
+  ink = marks.flat_map(mark => samples(mark.points.map(at => at * 14 / size)))
+  best = readings(ink)
   var found = List<(List<Mark>, Sighting?)>(), end = marks.size
   while end > 0 {
     start = end - best[end].strokes()
-    found.push((copy marks[start..end], best[end].last))
+    var sighted = best[end].last
+    if sighted is some(seen) and drift(best[start].last, seen) is none {
+      sighted = reread(seen, ink[start * samples_per_stroke..], found.last()?.1)
+    }
+
+    found.push((copy marks[start..end], sighted))
     end = start
   }
 
