@@ -37,6 +37,10 @@ test "a name that just fills a line leaves its comma for the next" {
   long = "Élodie{"W".repeat(15)}美咲{"W".repeat(15)}Élodie1"
   expect list_on(poster_without([long, "Élodie2"])).map(line => line.text)
     == ["Away:", long, ", Élodie2"]
+
+  other = "美咲Élodie{"W".repeat(15)}Élodie{"W".repeat(15)}1"
+  expect list_on(poster_without([other, "美咲2"])).map(line => line.text)
+    == ["Away:", other, ",", "美咲2"]
 }
 
 table Syllable | written: Str {

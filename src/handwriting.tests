@@ -113,11 +113,14 @@ fn readings(ink: [Point]) -> List<Reading> {
 }
 
 // The first glyph on a line has none before it to give its height, so this goes by the next one.
+// With neither, an apostrophe has just the shape of a comma, and is taken for one.
 fn reread(first: Sighting, ink: [Point], next: Sighting?) -> Sighting {
   alike = glyphs.filter(glyph => glyph.strokes == first.glyph.strokes)
   options = alike.filter_map(glyph => sighting(glyph, ink))
-  options.min_by(seen => seen.error + (drift(next, seen) else min_line_spacing))
-    else panic("the first reading is among them")
+  options.min_by(seen => {
+    tie_break = if seen.glyph.character == '\'' { 1e-6 } else { 0.0 }
+    seen.error + (drift(next, seen) else min_line_spacing) + tie_break
+  }) else panic("the first reading is among them")
 }
 
 // Splits the marks into glyphs. Those that are part of none have no sighting.
