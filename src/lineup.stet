@@ -1,6 +1,5 @@
 // Lines the household up for its portrait: who stands where, in what pose, and with how much room.
 // Lengths are in the poster's units, with y running down.
-import math { pi }
 import random
 import unicode/wrapping
 import ./columns { Column }
@@ -9,21 +8,16 @@ import ./growth
 import ./household { Household, Member, Standing }
 import ./lettering
 import ./log { Period }
-import ./spine { Posture, Spine, segment_length }
+import ./posing { crouch_passes_for, is_modest, is_neck_height, max_segment, tail_clearance }
+import ./spine { Posture }
 
 pub const name_size = 34.0
 pub const name_row_height = 54.0
 pub const face_radius = 44.0
 pub const title_height = 240.0
 
-const max_segment = 96.0
-const max_body = 940.0
 const name_wrap_width = 260.0
 const headroom = 270.0  // For a face, its antennae and the prize.
-const tail_clearance = 62.0
-const max_sway = 46.0
-const crouch_height = 110.0
-const crouch_reach = 74.0
 const shrub_guess_height = 520.0
 const arrow_room = 320.0  // From an upright neck to the label over it.
 const min_poster_width = 1100
@@ -67,176 +61,6 @@ fn seating(members: [Member]) -> List<Member> {
   }
 
   seats.map(member => member)
-}
-
-// Returns the x of each joint above the tail, in an S-curve that costs about half a segment.
-fn swaying(count: Size, segment: F64, edit dice: random.Rng) -> List<F64> {
-  claim result.size == count
-
-  body = F64(count) * segment
-  turn = pi * (1.4 + 0.9 * dice.float())
-  side = if dice.chance(0.5) { 1.0 } else { -1.0 }
-  sway = min(min((2 * body * segment).sqrt(), body * 0.4) / turn, max_sway - 6)
-  List.filled_by(count, i => side * sway * (turn * F64(i + 1) / F64(count)).sin())
-}
-
-// The same for someone who folds up like a carpenter's rule to fit in a shrub.
-fn crouching(count: Size, segment: F64) -> List<F64> {
-  claim result.size == count
-
-  rise = min(crouch_height / F64(max(count, 1)), segment * 0.9)
-  var stride = (segment * segment - rise * rise).sqrt(), x = 0.0
-  var aims = List<F64>()
-  for _ in 0..count {
-    if (x + stride).abs() > crouch_reach - 6 and x * stride > 0 { stride = -stride }
-    x = (x + stride).clamp(6 - crouch_reach, crouch_reach - 6)
-    aims.push(x)
-  }
-
-  aims
-}
-
-// How high the tail is held. A shrub sinks to the ground, unless that would bury its eyes.
-fn clearance(posture: Posture, body: F64) -> F64 {
-  if posture is :crouching { (100 - body).clamp(24, tail_clearance) } else { tail_clearance }
-}
-
-fn whole(length: F64) -> Int { length.round().to_int() else panic("a length is finite") }
-
-// `aims` and `reach` are in the poster's units, and the result is in a spine's.
-fn spine_of(aims: [F64], reach: F64, posture: Posture, segment: F64) -> Spine {
-  claim result.joints.size == aims.size + 1 and 0 <= result.height() <= aims.size * segment_length
-  claim if posture == :upright {
-    result.height() >= aims.size * segment_length - spine.max_sway_loss
-  }
-
-  unit = segment / F64(segment_length)
-  Spine.new(aims.map(x => whole(x / unit)), whole(reach / unit), posture)
-}
-
-// How much lower a tail is for being only `held` above the ground, in a spine's units.
-fn sinking(held: F64, segment: F64) -> Size {
-  claim if 24 <= held <= tail_clearance and 9e-4 <= segment <= max_segment {
-    F64(result) * segment >= (tail_clearance - held) * 1105 - segment
-  }
-
-  whole((tail_clearance - held) / (segment / F64(segment_length)))
-}
-
-// Returns how many upright segments a crouching body of `count` passes for.
-fn crouch_passes_for(count: Size, segment: F64) -> Int {
-  sunk = sinking(clearance(:crouching, F64(count) * segment), segment)
-  spine_of(crouching(count, segment), crouch_reach, :crouching, segment).passes_for(sunk)
-}
-
-// Within these limits, rounding costs far less than a segment.
-spec fn is_modest(count: Size, segment: F64, ground: F64) -> Bool {
-  count <= 1_000_000 and 9e-4 <= segment <= max_segment and 100 <= ground <= 1e9
-}
-
-// A neck is no higher than `count` segments reach, and less than a segment below `seeming` of them.
-spec fn is_neck_height(y: F64, count: Size, seeming: Int, segment: F64, ground: F64) -> Bool {
-  opaque
-  y >= ground - tail_clearance - F64(count) * segment - 2e-5
-    and seeming <= count
-    and (seeming <= 0
-      or y <= ground - tail_clearance - F64(seeming) * segment + 0.8 * segment + 2e-5)
-}
-
-// This takes a spine's height from whole numbers to the poster, where its tail is `held` up.
-proof fn scaling_keeps_height(
-  count: Size,
-  seeming: Int,
-  height: Int,
-  held: F64,
-  sunk: Int,
-  segment: F64,
-  ground: F64,
-) {
-  require is_modest(count, segment, ground), 24 <= held <= tail_clearance
-  require 0 <= height <= count * segment_length, 0 <= sunk
-  require F64(sunk) * segment >= (tail_clearance - held) * 1105 - segment
-  require seeming * segment_length <= height - sunk + spine.max_sway_loss
-
-  claim is_neck_height(
-    (ground - held) + -F64(height) * (segment / F64(segment_length)),
-    count,
-    seeming,
-    segment,
-    ground,
-  )
-}
-
-proof fn a_longer_body_is_taller(
-  y: F64,
-  count: Size,
-  seeming: Int,
-  other_y: F64,
-  other_count: Size,
-  other_seeming: Int,
-  segment: F64,
-  ground: F64,
-) {
-  claim if seeming > other_count
-      and is_modest(count, segment, ground)
-      and is_neck_height(y, count, seeming, segment, ground)
-      and is_neck_height(other_y, other_count, other_seeming, segment, ground) {
-    y < other_y
-  }
-}
-
-// Returns the joints of an insect that stands on the ground at `spot`.
-fn pose(
-  count: Size,
-  posture: Posture,
-  segment: F64,
-  spot: Point,
-  edit dice: random.Rng,
-) -> List<Point> {
-  claim result.size == count + 1
-  claim if is_modest(count, segment, spot.y) and posture == :upright {
-    is_neck_height(result[count].y, count, count, segment, spot.y)
-  }
-
-  claim if is_modest(count, segment, spot.y)
-      and posture == :crouching
-      and crouch_passes_for(count, segment) returns seeming {
-    is_neck_height(result[count].y, count, seeming, segment, spot.y)
-  }
-
-  held = clearance(posture, F64(count) * segment)
-  tail = point(spot.x, spot.y - held)
-  (aims, reach) = match posture {
-    :crouching => (crouching(count, segment), crouch_reach)
-    :upright => (swaying(count, segment, edit dice), max_sway)
-  }
-
-  unit = segment / F64(segment_length)
-  posed = spine_of(aims, reach, posture, segment)
-  spec neck = tail.y + -F64(posed.height()) * unit
-  prove if is_modest(count, segment, spot.y) and posture == :upright {
-    is_neck_height(neck, count, count, segment, spot.y)
-  } by {
-    scaling_keeps_height(count, count, posed.height(), held, 0, segment, spot.y)
-  }
-
-  prove if is_modest(count, segment, spot.y)
-      and posture == :crouching
-      and crouch_passes_for(count, segment) returns seeming {
-    is_neck_height(neck, count, seeming, segment, spot.y)
-  } by {
-    scaling_keeps_height(
-      count,
-      crouch_passes_for(count, segment),
-      posed.height(),
-      held,
-      sinking(held, segment),
-      segment,
-      spot.y,
-    )
-  }
-
-  posed.joints.map(joint => tail + point(F64(joint.x), -F64(joint.y)) * unit)
 }
 
 fn name_rows(name: Str, standing: Standing) -> List<Text> {
@@ -291,7 +115,7 @@ fn column_width(
   }
 
   if is_by_prize { width += 2 * prize_room - spare }
-  whole(width)
+  posing.whole(width)
 }
 
 // The idlest all have the same posture, and bodies of the same length.
@@ -381,7 +205,7 @@ pub fn Lineup.new(family: Household, seed: u64) -> Lineup {
   }
 
   most = F64(counts.max() else panic("somebody is at home"))
-  segment = min(max_segment, max_body / max(most, 1))
+  segment = min(max_segment, posing.max_body / max(most, 1))
 
   // A crouch could put the idlest below someone excused who did less.
   idle_count: Size = if standings.find(:idlest) is some(seat) { counts[seat] } else { 0 }
@@ -402,7 +226,7 @@ pub fn Lineup.new(family: Household, seed: u64) -> Lineup {
 
   width = max(widths.sum() + 2 * side_margin, min_poster_width)
   prove if most <= 1e6 {
-    0 <= F64(idle_count) <= most and 9e-4 <= segment <= max_segment
+    0 <= F64(idle_count) <= most and posing.min_proved_segment <= segment <= max_segment
   }
 
   prove if most <= 1e6 { guess_height >= 0 }
@@ -419,7 +243,10 @@ pub fn Lineup.new(family: Household, seed: u64) -> Lineup {
 
   var dice = random.new(seed), figures = List<Figure>()
   spec is_in_limits = ground <= 1e9 and every count in counts { count <= 1_000_000 }
-  prove if is_in_limits { 9e-4 <= segment <= max_segment and ground >= 100 }
+  prove if is_in_limits {
+    posing.min_proved_segment <= segment <= max_segment and ground >= 100
+  }
+
   spec seeming = range_list(0, members.size)
     .map(i => if postures[i] == :upright { counts[i] } else { passes_for })
   strips = columns.lay_out(widths, width)
@@ -445,7 +272,13 @@ pub fn Lineup.new(family: Household, seed: u64) -> Lineup {
       posture: postures[i],
       column,
       name_rows: name_rows(members[i].name, standings[i]),
-      joints: pose(counts[i], postures[i], segment, point(column.middle(), ground), edit dice),
+      joints: posing.pose(
+        counts[i],
+        postures[i],
+        segment,
+        point(column.middle(), ground),
+        edit dice,
+      ),
     })
   }
 
@@ -502,7 +335,7 @@ pub fn Lineup.new(family: Household, seed: u64) -> Lineup {
       }
     }
   } by {
-    a_longer_body_is_taller(
+    posing.a_longer_body_is_taller(
       figures[i].joints[counts[i]].y,
       counts[i],
       seeming[i],
