@@ -59,6 +59,7 @@ fn name_rows(name: Str, standing: Standing) -> List<Text> {
 }
 
 // How far above the ground the labels over the idlest start. Their bodies are all the same length.
+// The scenery keeps its cloud clear of this height, so even a poster with no idlest has one.
 fn guess_height_of(cast: Cast) -> F64 {
   idler = cast.roles.first_where(role => role.standing is :idlest) else return shrub_guess_height
   if cast.may_crouch { return shrub_guess_height }
@@ -98,23 +99,36 @@ fn is_prize_near_guess(cast: Cast, seat: Int, guess_height: F64) -> Bool {
   lowest_neck < guess_top(own.member, guess_height)
 }
 
-// A column widens for a long name, for a suitcase, for the foliage of a long lapse, and to keep a
-// label clear of the prize next door.
-fn column_width(cast: Cast, seat: Int, guess_height: F64) -> Size {
-  role = cast.roles[seat]
+// The width that an insect needs for the foliage of a long lapse, a suitcase or a shrub.
+fn insect_width(role: Role, scale: growth.Scale) -> F64 {
   longest_lapse = role.member.lapses.max() else panic("everyone has a lapse")
-  var width = max(200, 1.6 * growth.radius(growth.grow(longest_lapse, cast.scale).pieces))
+  var width = max(200, 1.6 * growth.radius(growth.grow(longest_lapse, scale).pieces))
   if role.member.days_away() > 0 { width = max(width, 300) }
   if role.standing is :idlest { width = max(width, 340) }
+  width
+}
 
-  // The label over an upright head is as high as a neighbor's foliage.
-  spare = if role.standing is :idlest and not cast.may_crouch { 2 * F64(side_margin) } else { 44.0 }
-  for row in name_rows(role.member.name, role.standing) {
-    width = max(width, lettering.width_of(row, name_size) + spare)
-  }
+// The room on each side of a name. Over an upright head, it's as high as a neighbor's foliage.
+fn name_margin(cast: Cast, role: Role) -> F64 {
+  if role.standing is :idlest and cast.posture(role) is :upright { F64(side_margin) } else { 22.0 }
+}
 
-  if is_prize_near_guess(cast, seat, guess_height) { width += 2 * prize_room - spare }
-  posing.whole(width)
+fn name_width(role: Role) -> F64 {
+  rows = name_rows(role.member.name, role.standing)
+  rows.map(row => lettering.width_of(row, name_size)).max() else panic("a name has a row")
+}
+
+// Beside a prize, a column gains enough to bring its name's margins up to `prize_room`. The gain is
+// the same for any name, or an invisible character in a short one could move the insects.
+fn room_for_prize(cast: Cast, seat: Int, guess_height: F64) -> F64 {
+  if not is_prize_near_guess(cast, seat, guess_height) { return 0 }
+  2 * (prize_room - name_margin(cast, cast.roles[seat]))
+}
+
+fn column_width(cast: Cast, seat: Int, guess_height: F64) -> Size {
+  role = cast.roles[seat]
+  own = max(insect_width(role, cast.scale), name_width(role) + 2 * name_margin(cast, role))
+  posing.whole(own + room_for_prize(cast, seat, guess_height))
 }
 
 spec fn role_of(figure: Figure) -> Role {
