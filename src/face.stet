@@ -14,7 +14,7 @@ fn eye(edit sheet: Sheet, center: Point, radius: F64, gaze: Point) {
   sheet.dot(center + gaze * radius * 0.42, ink, radius * 0.85)
 }
 
-// The antennae of the keen strain upward until they quiver. Those of the idlest have given up.
+// The antennae of the idlest have given up, and everyone else's strain upward until they quiver.
 // They only wobble sideways, since a chore may be worth less height than a wobble.
 pub fn draw_antennae(edit sheet: Sheet, figure: Figure) {
   for side in [-1.0, 1.0] {

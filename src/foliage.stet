@@ -64,7 +64,8 @@ fn place(edit sheet: Sheet, piece: Piece, base: Point, degrees: F64, size: F64) 
 // One leaf, lying on its side, for the key.
 pub fn draw_sample(edit sheet: Sheet, base: Point) { place(edit sheet, :leaf, base, 80, 1) }
 
-// Only a shrub has foliage in front, and so little that the segments can still be counted.
+// Only a shrub has foliage in front, and just one piece in eight, so that its stripes show through.
+// They can't always be counted, since its folds can also cover each other.
 pub type Layer = behind | in_front
 
 fn layer_of(figure: Figure, piece: Int) -> Layer {

@@ -150,7 +150,9 @@ pub fn Household.new(log: Log, period: Period) -> Household {
   }
 }
 
-pub type Standing = winner | keen | idlest
+// Anyone who's neither a winner nor the idlest is ordinary, even if they're excused and did
+// nothing.
+pub type Standing = winner | ordinary | idlest
 
 // All that a member is judged by.
 pub data Effort { deeds: Size, is_excused: Bool }
@@ -173,11 +175,11 @@ pub fn standing(mine: Effort, everyone: [Effort]) -> Standing {
   if mine.deeds > 0 and everyone.all(other => other.deeds <= mine.deeds) {
     :winner
   } else if mine.is_excused {
-    :keen
+    :ordinary
   } else if everyone.all(other => other.is_excused or other.deeds >= mine.deeds) {
     :idlest
   } else {
-    :keen
+    :ordinary
   }
 }
 

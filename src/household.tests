@@ -119,16 +119,16 @@ test "one chore or one second at home is enough to take part" {
   expect family.absent == ["Gone", "Blinked"]
 }
 
-expect standings([3, 9, 1, 4]) == [:keen, :winner, :idlest, :keen]
+expect standings([3, 9, 1, 4]) == [:ordinary, :winner, :idlest, :ordinary]
 expect standings([9, 0, 9, 0]) == [:winner, :idlest, :winner, :idlest]
 expect standings([2, 2]) == [:winner, :winner]
 expect standings([0, 0]) == [:idlest, :idlest]
 expect standings([1]) == [:winner]
-expect standings([9, 4, 4], excused: [0, 4]) == [:winner, :idlest, :idlest, :keen, :keen]
+expect standings([9, 4, 4], excused: [0, 4]) == [:winner, :idlest, :idlest, :ordinary, :ordinary]
 expect standings([2], excused: [3]) == [:idlest, :winner]
-expect standings([2, 2], excused: [1]) == [:winner, :winner, :keen]
-expect standings([0], excused: [0]) == [:idlest, :keen]
-expect standings([], excused: [0, 0]) == [:keen, :keen]
+expect standings([2, 2], excused: [1]) == [:winner, :winner, :ordinary]
+expect standings([0], excused: [0]) == [:idlest, :ordinary]
+expect standings([], excused: [0, 0]) == [:ordinary, :ordinary]
 
 test "it takes more than half of the period's seconds to be excused" {
   (end, back, is_excused) =

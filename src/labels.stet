@@ -33,13 +33,13 @@ fn tally_rows(figure: Figure) -> List<Text> {
   rows
 }
 
-// Most names go under their owner's feet. The idlest's is a guess, which hangs over their head.
+// Most names go under their owner's feet. The idlest's hangs over their head, with an arrow.
 pub fn draw(edit sheet: Sheet, lineup: Lineup, figure: Figure) {
   (middle, ground) = (figure.column.middle(), lineup.ground)
   rows_height = F64(figure.name_rows.size) * name_row_height
   var tally_baseline = ground + below_ground
   if figure.standing is :idlest {
-    last_baseline = ground - lineup.guess_height
+    last_baseline = ground - lineup.idler_label_height
     write_name(edit sheet, figure, last_baseline - rows_height + name_row_height)
     wobbly_arrow(
       edit sheet,

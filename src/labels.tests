@@ -19,8 +19,8 @@ fn label_of(portrait: Portrait, sitter: Sitter) -> Label {
 }
 
 fn check_words(portrait: Portrait, sitter: Sitter, label: Label) {
-  guess = if portrait.did_least(sitter) { " (we think)" } else { "" }
-  expect label.name.map(line => line.text).join(" ") == sitter.name + guess
+  doubt = if portrait.did_least(sitter) { " (we think)" } else { "" }
+  expect label.name.map(line => line.text).join(" ") == sitter.name + doubt
 
   noun = if sitter.chores() == 1 { "chore" } else { "chores" }
   trip: List<Text> = match sitter.days_away() {
@@ -32,7 +32,7 @@ fn check_words(portrait: Portrait, sitter: Sitter, label: Label) {
   expect label.tally.map(line => line.text) == ["{sitter.chores()} {noun}"] + trip
 }
 
-// A label reads from top to bottom, in line with its owner's tail. Only a guess is over the head.
+// A label reads from top to bottom, in line with its owner's tail. Only the idlest's is overhead.
 fn check_place(portrait: Portrait, sitter: Sitter, label: Label) {
   head = portrait.head(sitter)
   tail = portrait.joints(sitter).first() else point(head.center().x, head.bottom)
@@ -48,9 +48,9 @@ fn check_place(portrait: Portrait, sitter: Sitter, label: Label) {
   if portrait.did_least(sitter) {
     expect label.name[0].box.top > lineup.title_height
     shaft = label.arrow[0].points
-    guess = label.name[label.name.size - 1].box
-    expect guess.grown(30).has(shaft[0])
-    expect guess.bottom < shaft[0].y < shaft[shaft.size - 1].y - 100
+    last_row = label.name[label.name.size - 1].box
+    expect last_row.grown(30).has(shaft[0])
+    expect last_row.bottom < shaft[0].y < shaft[shaft.size - 1].y - 100
     expect head.grown(90).has(shaft[shaft.size - 1])
     expect extent(label.arrow).bottom < head.top
   } else {

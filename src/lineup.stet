@@ -18,7 +18,7 @@ pub const title_height = 240.0
 
 const name_wrap_width = 260.0
 const headroom = 270.0  // For a face, its antennae and the prize.
-const shrub_guess_height = 520.0
+const shrub_label_height = 520.0
 const arrow_room = 320.0  // From an upright neck to the label over it.
 const min_poster_width = 1100
 const side_margin = 140   // For the foliage and the prize, which reach out of their columns.
@@ -35,14 +35,14 @@ pub data Figure {
 }
 
 // The figures are in order from left to right, and `segment` is the length of every segment.
-// `guess_height` is how far above the ground the idlest's labels are.
+// `idler_label_height` is how far above the ground the "(we think)" labels start.
 pub data Lineup {
   figures: List<Figure>,
   scale: growth.Scale,
   segment: F64,
   width: Int,
   ground: F64,
-  guess_height: F64,
+  idler_label_height: F64,
 }
 
 pub fn Figure.neck(self) -> Point { @joints[@joints.size - 1] }
@@ -60,19 +60,19 @@ fn name_rows(name: Str, standing: Standing) -> List<Text> {
 
 // How far above the ground the labels over the idlest start. Their bodies are all the same length.
 // The scenery keeps its cloud clear of this height, so even a poster with no idlest has one.
-fn guess_height_of(cast: Cast) -> F64 {
-  idler = cast.roles.first_where(role => role.standing is :idlest) else return shrub_guess_height
-  if cast.may_crouch { return shrub_guess_height }
+fn idler_label_height_of(cast: Cast) -> F64 {
+  idler = cast.roles.first_where(role => role.standing is :idlest) else return shrub_label_height
+  if cast.may_crouch { return shrub_label_height }
   tail_clearance + F64(idler.member.deeds.size) * cast.segment + arrow_room
 }
 
 // How far above the ground the label over one of the idlest ends.
-fn guess_top(member: Member, guess_height: F64) -> F64 {
-  guess_height + F64(name_rows(member.name, :idlest).size) * name_row_height
+fn idler_label_top(member: Member, idler_label_height: F64) -> F64 {
+  idler_label_height + F64(name_rows(member.name, :idlest).size) * name_row_height
 }
 
 // The ground is low enough for the tallest insect and every label to fit under the title.
-fn ground_level(cast: Cast, guess_height: F64) -> F64 {
+fn ground_level(cast: Cast, idler_label_height: F64) -> F64 {
   claim if posing.min_proved_segment <= cast.segment <= posing.max_segment and result <= 1e9 {
     result >= 100
   }
@@ -83,7 +83,9 @@ fn ground_level(cast: Cast, guess_height: F64) -> F64 {
       not (height < 0)
     }
 
-    if role.standing is :idlest { height = max(height, guess_top(role.member, guess_height)) }
+    if role.standing is :idlest {
+      height = max(height, idler_label_top(role.member, idler_label_height))
+    }
   }
 
   title_height + height
@@ -91,12 +93,12 @@ fn ground_level(cast: Cast, guess_height: F64) -> F64 {
 
 // A prize reaches into the next column on the right. It's held above its winner's neck, which
 // swaying lowers by less than a segment.
-fn is_prize_near_guess(cast: Cast, seat: Int, guess_height: F64) -> Bool {
+fn is_prize_near_idler_label(cast: Cast, seat: Int, idler_label_height: F64) -> Bool {
   own = cast.roles[seat]
   neighbor = cast.roles.get(seat - 1) else return false
   if own.standing is not :idlest or neighbor.standing is not :winner { return false }
   lowest_neck = tail_clearance + F64(neighbor.member.deeds.size - 1) * cast.segment
-  lowest_neck < guess_top(own.member, guess_height)
+  lowest_neck < idler_label_top(own.member, idler_label_height)
 }
 
 // The width that an insect needs for the foliage of a long lapse, a suitcase or a shrub.
@@ -120,15 +122,15 @@ fn name_width(role: Role) -> F64 {
 
 // Beside a prize, a column gains enough to bring its name's margins up to `prize_room`. The gain is
 // the same for any name, or an invisible character in a short one could move the insects.
-fn room_for_prize(cast: Cast, seat: Int, guess_height: F64) -> F64 {
-  if not is_prize_near_guess(cast, seat, guess_height) { return 0 }
+fn room_for_prize(cast: Cast, seat: Int, idler_label_height: F64) -> F64 {
+  if not is_prize_near_idler_label(cast, seat, idler_label_height) { return 0 }
   2 * (prize_room - name_margin(cast, cast.roles[seat]))
 }
 
-fn column_width(cast: Cast, seat: Int, guess_height: F64) -> Size {
+fn column_width(cast: Cast, seat: Int, idler_label_height: F64) -> Size {
   role = cast.roles[seat]
   own = max(insect_width(role, cast.scale), name_width(role) + 2 * name_margin(cast, role))
-  posing.whole(own + room_for_prize(cast, seat, guess_height))
+  posing.whole(own + room_for_prize(cast, seat, idler_label_height))
 }
 
 spec fn role_of(figure: Figure) -> Role {
@@ -238,9 +240,9 @@ pub fn Lineup.new(family: Household, seed: u64) -> Lineup {
   }
 
   cast = Cast.new(family)
-  guess_height = guess_height_of(cast)
-  ground = ground_level(cast, guess_height)
-  widths = List.filled_by(cast.roles.size, seat => column_width(cast, seat, guess_height))
+  idler_label_height = idler_label_height_of(cast)
+  ground = ground_level(cast, idler_label_height)
+  widths = List.filled_by(cast.roles.size, seat => column_width(cast, seat, idler_label_height))
   width = max(widths.sum() + 2 * side_margin, min_poster_width)
   figures = figures_of(cast, columns.lay_out(widths, width), ground, seed)
   prove figures.map(role_of) == cast.roles
@@ -250,5 +252,5 @@ pub fn Lineup.new(family: Household, seed: u64) -> Lineup {
     every figure in figures { is_modest(chores(figure), cast.segment, ground) }
   }
 
-  Lineup { figures, scale: cast.scale, segment: cast.segment, width, ground, guess_height }
+  Lineup { figures, scale: cast.scale, segment: cast.segment, width, ground, idler_label_height }
 }

@@ -53,12 +53,13 @@ test "the idlest's label fits below the title, however long the name" {
   lineup = line_up([person("a", 1), person("Maximilian ".repeat(each(1, 30)), 0)])
   rows = lineup.figures[1].name_rows
   expect rows.last() == "(we think)"
-  expect lineup.ground - lineup.guess_height - F64(rows.size) * name_row_height >= title_height
+  expect lineup.ground - lineup.idler_label_height - F64(rows.size) * name_row_height
+    >= title_height
 }
 
 test "the idlest's eyes are above the ground, and well below the label" {
   lineup = line_up([person("a", each(10, 12, 40, 290)), person("b", each(0..10))])
-  expect 60 < lineup.ground - lineup.figures[1].face().y < lineup.guess_height - 180
+  expect 60 < lineup.ground - lineup.figures[1].face().y < lineup.idler_label_height - 180
 }
 
 fn bins(at: Int) -> Entry { :deed(Deed { at, job: "bins" }) }

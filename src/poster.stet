@@ -1,7 +1,7 @@
 // Paints the poster from back to front. Faces and names come last, so that nothing can cover them.
 import ./absentees
 import ./body
-import ./crayon { Sheet, ink, point }
+import ./crayon { Sheet }
 import ./days
 import ./face
 import ./foliage
@@ -10,7 +10,7 @@ import ./key
 import ./kinds { Palette }
 import ./labels
 import ./limbs
-import ./lineup { Figure, Lineup, name_row_height, name_size }
+import ./lineup { Lineup }
 import ./log { Log }
 import ./scenery
 import ./suitcase

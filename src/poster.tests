@@ -1,6 +1,7 @@
 // These tests read the finished SVG, and compare it with the log's own lines.
 import time
 import unicode
+import ./crayon { ink, point }
 import ./handwriting { read_lines }
 import ./picture { Group, between, groups, marks_in, page_of }
 
@@ -135,7 +136,7 @@ test "everyone who did the most gets a prize, and nobody else" (rows: List<Row>)
     == Who.all.filter(who => is_winner(rows, who)).map(who => "{who.spelled}").sorted()
 }
 
-test "only those who did the least are a guess" (rows: List<Row>) {
+test "only those who did the least are labeled (we think)" (rows: List<Row>) {
   labels = groups(poster_of(rows), "name").map(name => name.title)
   for who in Who.all {
     did_least = Who.all.all(other => tally(rows, other) >= tally(rows, who))

@@ -85,7 +85,7 @@ pub fn draw(edit sheet: Sheet, lineup: Lineup, title: Str, period: Period) {
   draw_cloud(edit sheet, point(width - 120, 140))
 
   // On a short poster a label may be here, and so may the one over an idler who stands upright.
-  is_sky_free = lineup.ground - lineup.guess_height > 780
+  is_sky_free = lineup.ground - lineup.idler_label_height > 780
   if is_sky_free {
     draw_cloud(edit sheet, point(width * 0.15, title_height + 110))
   }

@@ -67,7 +67,6 @@ pub fn Spine.new(aims: [Int], reach: Size, posture: Posture) -> Spine {
   claim result.joints.size == aims.size + 1
   claim every joint in result.joints { -reach <= joint.x <= reach }
   claim 0 <= result.height() <= aims.size * segment_length
-  claim if posture == :upright { result.height() > (aims.size - 1) * segment_length }
   claim if posture == :upright {
     result.height() >= aims.size * segment_length - max_sway_loss
   }
