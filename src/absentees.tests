@@ -1,6 +1,6 @@
 // These tests read the list from the strokes in the finished SVG.
 import ./handwriting { Line, read_lines }
-import ./log
+import ./parser
 import ./picture { extent, groups, page_of }
 import ./poster
 
@@ -10,7 +10,7 @@ fn poster_without(names: [Text]) -> Text {
   for name in names { text.add(",{name},\n") }
   text.add("2027-01-04,Mum,bins\n")
   for name in reverse names { text.add("2027-01-01,{name},away\n") }
-  poster.paint(log.parse(text), "Us", 1)
+  poster.paint(parser.parse(text), "Us", 1)
 }
 
 fn list_on(svg: Str) -> List<Line> {

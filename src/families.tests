@@ -1,7 +1,7 @@
 // Households for tests to paint. What a test expects comes from the log's own lines, and what it
 // finds comes from the finished SVG.
 import ./crayon { Point }
-import ./log
+import ./parser
 import ./picture { Group, Mark, groups }
 import ./poster
 
@@ -107,7 +107,7 @@ fn paint_travelers(people: [(Int, Habit, Travel)], first_name: Int, seed: u64) -
   Portrait {
     sitters: everyone.filter(person => not person.is_absent()),
     absent: everyone.filter(person => person.is_absent()).map(person => person.name),
-    svg: poster.paint(log.parse(log_text(everyone)), "Us", seed),
+    svg: poster.paint(parser.parse(log_text(everyone)), "Us", seed),
   }
 }
 

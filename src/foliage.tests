@@ -1,6 +1,7 @@
 // These tests look for the leaves and bark in the finished SVG.
 import ./families { Family, Portrait, Sitter, TravelingFamily, each_awkward_portrait }
 import ./log
+import ./parser
 import ./picture { Mark, Stamp, box_around, definitions, groups, page_of }
 import ./poster
 
@@ -126,7 +127,7 @@ test "and in awkward households" { check_leafiest(each_awkward_portrait()) }
 test "one more second shows in the file, in a day or in 10,000 years" {
   (first, last) = each(("2027-01-04", "2027-01-04"), ("0000-01-01", "9999-12-31"))
   text = "when,who,what\n{first} 00:00:01,Al,a\n{first} 00:00:02,Bo,a\n{last},Cy,\n"
-  svg = poster.paint(log.parse(text), "Us", 1)
+  svg = poster.paint(parser.parse(text), "Us", 1)
   [al, bo] = ["Al", "Bo"].map(name => {
     clumps = groups(svg, "foliage").filter(clump => clump.title.starts_with(name))
     clumps.map(clump => area(clump.stamps(definitions(svg))))
@@ -263,7 +264,7 @@ test "a four-day lapse shows on a whole year's poster with no idlest" {
     + daily(days_from(0, 149) + days_from(153, 364), "18:00,Mum,cooked")
     + daily(days_from(0, 119), "18:00,Ella,washing up")
     + "2026-04-30 19:00,Ella,away\n"
-  svg = poster.paint(log.parse(text), "Us", 1)
+  svg = poster.paint(parser.parse(text), "Us", 1)
   expect tallies(svg, ["Mum", "Ella"]) == [362, 120]
   expect groups(svg, "prize").map(prize => prize.title) == ["Mum"]
   expect groups(svg, "name").map(name => name.title).sorted() == ["Ella", "Mum"]
@@ -277,7 +278,7 @@ test "of two who tie, the leafier has half a shrub's worth" {
   text = "when,who,what\n"
     + daily(days_from(365, 374) + days_from(378, 395), "18:00,Mum,cooked")
     + daily(days_from(366, 393), "19:00,Jo,washing up")
-  svg = poster.paint(log.parse(text), "Us", 1)
+  svg = poster.paint(parser.parse(text), "Us", 1)
   expect tallies(svg, ["Mum", "Jo"]) == [28, 28]
   expect groups(svg, "prize").map(prize => prize.title).sorted() == ["Jo", "Mum"]
   expect area(pieces_of(svg, "Mum")).is_near(85, 1e-9)

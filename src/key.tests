@@ -1,6 +1,7 @@
 import unicode
 import ./handwriting { read_lines }
 import ./log { Deed }
+import ./parser
 import ./picture { extent, groups, page_of }
 import ./poster
 
@@ -47,7 +48,7 @@ test "the key changes no small letter, in any alphabet" {
 // space or inside a word, so the lines have to spell out the kind with or without one between them.
 fn check_key(kinds: [Text]) {
   text = "when,who,what,kind\n" + kinds.map(kind => "2027-01-04,Al,,{kind}\n").join("")
-  svg = poster.paint(log.parse(text), "Us", 1)
+  svg = poster.paint(parser.parse(text), "Us", 1)
   commonest_first = Set.of(kinds).keys().sorted_by(kind => -kinds.count(other => other == kind))
   expected: List<Text> = commonest_first + ["doing nothing"]
   expect groups(svg, "key").size == expected.size

@@ -1,12 +1,12 @@
 import ./families { Family, Portrait, TravelingFamily, each_awkward_portrait }
 import ./household { Household }
-import ./log
+import ./parser
 import ./picture
 
 fn line_up(counts: [Size]) -> Lineup {
   var text = "when,who,what\n"
   for who, count in counts { text.add("2027-01-04,{who},dishes\n".repeat(count)) }
-  parsed = log.parse(text)
+  parsed = parser.parse(text)
   Lineup.new(Household.new(parsed, parsed.period), 1)
 }
 

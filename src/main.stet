@@ -2,7 +2,7 @@ import cli
 import io
 import time
 import ./days
-import ./log
+import ./parser
 import ./poster
 
 const max_header_bytes = 65_536
@@ -12,7 +12,7 @@ const standard_streams = ["/dev/stdout", "/dev/fd/1", "/dev/stderr", "/dev/fd/2"
 // All that's ever written is one poster, and only once the whole log has been accepted.
 claim never uses files except [files.read, io.save_or_print]
 claim never uses Stdout except [io.save_or_print, cli.read, cli.report]  // cli prints the help.
-claim before io.save_or_print(_, _) { log.parse returned _ and not io.save_or_print called }
+claim before io.save_or_print(_, _) { parser.parse returned _ and not io.save_or_print called }
 
 // Draws a chore log as a crayon portrait of stick insects, in SVG.
 //
@@ -68,7 +68,7 @@ fn holds_a_log(path: Path) -> Bool {
   if stat.kind is not :file or stat.size == 0 { return false }
   var start = List<u8>()
   io.open(path).read_with(max_bytes: max_header_bytes, chunk => start.extend(chunk))
-  log.has_header(start.utf8_lossy())
+  parser.has_header(start.utf8_lossy())
 }
 
 // Only an earlier picture may be replaced. A standard stream is just added to, even if the shell
@@ -103,8 +103,8 @@ fn run(options: Options) {
   }
 
   contents = io.reader_or_stdin(source).read_all()
-  text = log.decode(contents)
-  svg = poster.paint(log.parse(text), options.title, options.seed, options.choice())
+  text = parser.decode(contents)
+  svg = poster.paint(parser.parse(text), options.title, options.seed, options.choice())
 
   // This comes last, since a file may be written while we wait for the log.
   if out is some(path) and would_be_lost(path) { fail Failure.out_is_not_a_picture }

@@ -79,7 +79,7 @@ test "a file that isn't a picture keeps every byte" (part: PartOfTag, rest: List
     with scenarios {
   earlier = concat(["<svg"[..part], rest])
   if earlier.is_empty() or earlier.starts_with("<svg") { return }
-  reason = if log.has_header(earlier.utf8_lossy()) { a_log } else { not_a_picture }
+  reason = if parser.has_header(earlier.utf8_lossy()) { a_log } else { not_a_picture }
   with_tool(() => {
     expect save_over(earlier) == (refusal(reason), some(earlier))
   })

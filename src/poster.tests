@@ -3,6 +3,7 @@ import time
 import unicode
 import ./crayon { ink, point }
 import ./handwriting { read_lines }
+import ./parser
 import ./picture { Group, between, groups, marks_in, page_of }
 
 table Who | spelled: Str {
@@ -34,7 +35,7 @@ fn poster_of(rows: [Row], seed: u64 = 1) -> Text {
     text.add("{date(row.day)},{row.who.spelled},{row.job.name}\n")
   }
 
-  paint(log.parse(text), "Us", seed)
+  paint(parser.parse(text), "Us", seed)
 }
 
 fn end_of(segment: Group, end: Int) -> crayon.Point {
@@ -187,7 +188,7 @@ test "a kind that the log gives has one color, which the key names and no other 
     text.add("2027-02-01,Al,dishes {kind},Kind {kind}\n".repeat(kinds - kind))
   }
 
-  svg = paint(log.parse(text), "Us", 1)
+  svg = paint(parser.parse(text), "Us", 1)
   colors = Map.of(
     groups(svg, "key").filter(entry => entry.title != "doing nothing"),
     entry => (entry.title, wax_of(entry)),
@@ -201,7 +202,7 @@ test "a kind that the log gives has one color, which the key names and no other 
 
 // Returns the joints and the color of every segment, which show whose each is and what kind.
 fn stripes(text: Str) -> List<(crayon.Point, Text)> {
-  groups(paint(log.parse(text), "Us", 1), "segment")
+  groups(paint(parser.parse(text), "Us", 1), "segment")
     .map(segment => (end_of(segment, 2), wax_of(segment)))
 }
 
@@ -242,7 +243,7 @@ test "Dad isn't folded into a box when Gran has all of the foliage" {
     for clock in ["09:00", "18:00"] { text.add("2026-01-{day.zero_pad(2)} {clock},Gran,cooked\n") }
   }
 
-  svg = paint(log.parse(text), "Us", 1)
+  svg = paint(parser.parse(text), "Us", 1)
   dad = groups(svg, "segment").filter(segment => segment.title.starts_with("Dad"))
   expect dad.size == 52 and dad[0].title == "Dad, 2026-01-01: bins"
   expect end_of(dad[0], 1).y - end_of(dad[51], 2).y > 51 * length_of(dad[0])
@@ -255,14 +256,14 @@ test "a poster can have no lapse at all" {
     text.add(["home", "bins", "away"].map(job => "2027-01-04,{name},{job}\n").join(""))
   }
 
-  svg = paint(log.parse(text), "Us", 1)
+  svg = paint(parser.parse(text), "Us", 1)
   expect groups(svg, "foliage").all(clump => clump.source.is_blank())
   expect groups(svg, "name").map(name => name.title) == ["Al", "Bo"]
 }
 
 // Returns the title of each segment on the poster for these days.
 fn segments_on(text: Str, choice: days.Choice) -> List<Text> {
-  svg = paint(log.parse(text), "Us", 1, choice) catch :everyone_away { return [] }
+  svg = paint(parser.parse(text), "Us", 1, choice) catch :everyone_away { return [] }
   groups(svg, "segment").map(segment => segment.title)
 }
 

@@ -1,6 +1,6 @@
 // These tests look for the suitcases in the finished SVG.
 import ./families { Portrait, TravelingFamily, each_awkward_portrait }
-import ./log
+import ./parser
 import ./picture { extent, groups, page_of }
 import ./poster
 
@@ -14,7 +14,7 @@ test "a suitcase takes 24 hours away, in one trip or several" {
     2027-01-04,Mum,bins
     2027-01-07,Mum,bins
     """
-  expect groups(poster.paint(log.parse(text), "Us", 1), "suitcase").size == suitcases
+  expect groups(poster.paint(parser.parse(text), "Us", 1), "suitcase").size == suitcases
 }
 
 fn check_suitcases(portrait: Portrait) {

@@ -1,0 +1,265 @@
+// Reads a chore log, which is CSV with the columns when, who, what and, if wanted, kind.
+import csv
+import time
+import unicode
+import ./log { Deed, Entry, Log, Period, Person, Second, seconds_per_day }
+
+const required_columns = ["when", "who", "what"]
+const separators: List<csv.Separator> = [',', ';', '\t', '|']
+const leniency = csv.Leniency { quotes: :allow_bare, trim_around_quotes: true }
+const byte_order_mark = "\u{feff}"
+const blanks = ascii_set(" \t")
+const offset_starts = ascii_set("+-Zz")
+
+spec fn covers(period: Period, person: Person) -> Bool {
+  every entry in person.entries {
+    entry is not :deed(_) or period.start <= entry.at() < period.end
+  }
+}
+
+spec fn is_whole_days(period: Period) -> Bool {
+  period.start % seconds_per_day == 0 and period.end % seconds_per_day == 0
+}
+
+pub type Problem =
+  | not_utf8(line: Int)
+  | bad_csv(csv.ParseError)
+  | missing_column(Text)
+  | bad_time(line: Int, written: Text)
+  | move_with_range(line: Int)
+  | no_name(line: Int)
+  | lines_run_together(line: Int)
+  | no_dates
+  | only_moves
+
+Problem is Shown {
+  fn text(self) -> LogLine {
+    match self {
+      :not_utf8(line) => "line {line}: the log isn't UTF-8 text"
+      :bad_csv(error) => "line {error.line}: {error.kind.message()}"
+      :missing_column(name) =>
+        "the first line must name the columns when,who,what, but has no {name}"
+      :bad_time(line, written) =>
+        "line {line}: expected a time like 2027-01-04 or 2027-01-04 18:30, not {written}"
+      :move_with_range(line) =>
+        "line {line}: a move takes one time, not a range, so write separate away and back lines"
+      :no_name(line) => "line {line}: it doesn't say who"
+      :lines_run_together(line) =>
+        "line {line}: a quote mark joins this line to a later one, which would be lost"
+      :no_dates => "there's nothing to draw, since no line has a date"
+      :only_moves => "there's nothing to draw, since only away, back and home lines have dates"
+    }
+  }
+}
+
+// Returns the smallest period that has both `period` and the whole day that `at` is in.
+fn including(period: Period?, at: Second) -> Period {
+  start = at.floor_div(seconds_per_day) * seconds_per_day
+  end = start + seconds_per_day
+  earlier = period else return Period { start, end }
+  Period { start: min(start, earlier.start), end: max(end, earlier.end) }
+}
+
+// Returns none if the offset is malformed.
+fn without_offset(clock: Str) -> Str? {
+  start = clock.find_in(offset_starts) else return clock
+  _ = try time.parse("2000-01-01T00:00:00{clock[start..]}")
+  clock[..start]
+}
+
+// The date and the clock are taken as they're written. A date by itself counts as noon.
+fn parse_time(text: Str) -> Second? {
+  var stamp = without_invisibles(text).replace(" ", "T")
+
+  // RFC 3339 also allows a small t, and a leap second, which has to stay in its own day.
+  if time.parse(stamp) is not none { stamp = stamp.upper_ascii().replace(":60", ":59") }
+
+  (date, clock) = stamp.cut('T')
+  day = try time.Date.parse(date)
+  time_of_day = try time.TimeOfDay.parse(try without_offset(clock else "12:00"))
+  day.day_number() * seconds_per_day + time_of_day.ms_since_midnight() / 1000
+}
+
+// Returns the start of a time like "2027-01-04 09:00-17:00". That could be an offset too, but it's
+// how people write a range, where a program would write a T or the seconds.
+fn start_of_range(text: Str) -> Second? {
+  visible = without_invisibles(text)
+  (date, some(hours)) = visible.cut(' ') else return none
+  (clock, some(_)) = hours.cut('-') else return none
+  if clock.size == "09:00".size { parse_time("{date} {clock}") } else { none }
+}
+
+// U+2800 is a Braille cell with no dots, which people paste where a space isn't allowed.
+fn is_gap(c: Char) -> Bool {
+  c.is_space() or unicode.category(c) is :control or c == '\u{2800}'
+}
+
+fn can_be_seen(c: Char) -> Bool {
+  unicode.char_width(c) > 0 and not unicode.is_default_ignorable(c)
+}
+
+// Puts a cell on one line, with single spaces. A cell with nothing visible in it becomes empty.
+fn tidy(cell: Str?) -> Text {
+  unicode.split_where(cell else "", is_gap).filter(word => word.chars.any(can_be_seen)).join(" ")
+}
+
+// Pasted text may bring invisible characters with it, and a phone curls its apostrophes. Names,
+// kinds and headings are all compared in this form, so that neither makes any difference.
+pub fn comparable(text: Str) -> Text {
+  unicode.name_key(without_invisibles(tidy(text)).replace("’", "'"))
+}
+
+fn without_invisibles(text: Str) -> Text {
+  unicode.split_where(text, unicode.is_default_ignorable).join("")
+}
+
+// LF, CRLF and CR each end one line, even in a quoted cell. This is done to a log first, so the
+// rest of the reading only knows LF.
+fn with_lf_ends(text: Str) -> Text { text.replace("\r\n", "\n").replace("\r", "\n") }
+
+// To CSV, two stray quote marks make one cell of all that's between them. If that takes in another
+// row, the cell has both a line break and a separator.
+fn has_swallowed_a_line(row: [Text], separator: csv.Separator) -> Bool {
+  row.any(cell => cell.has(separator) and cell.has('\n'))
+}
+
+fn check_next_row(edit scout: csv.Reader, separator: csv.Separator) {
+  if scout.next() and has_swallowed_a_line(scout.row, separator) {
+    fail Problem.lines_run_together(scout.line)
+  }
+}
+
+// The reader only skips a line that's really empty. Line numbers and quoted cells stay as they are.
+fn with_blank_lines_emptied(text: Str) -> Text {
+  var kept = "", rest = text.trim_prefix(byte_order_mark), is_in_quotes = false
+  while not rest.is_empty() {
+    line = rest[..rest.find('\n').map(end => end + 1) else rest.size]
+    bare = line.trim_chars(blanks)
+    kept.add(if not is_in_quotes and bare is "" | "\n" { bare } else { line })
+    if line.count("\"") % 2 == 1 { is_in_quotes = not is_in_quotes }
+    rest = rest[line.size..]
+  }
+
+  kept
+}
+
+// Quote marks only come in pairs once the bare ones have been repaired, so that's done first.
+fn repair(text: Str, separator: csv.Separator) -> Text {
+  with_blank_lines_emptied(csv.repair(text, separator, leniency))
+}
+
+// Returns no cells if the row can't be read with this separator.
+fn first_row(text: Str, separator: csv.Separator) -> List<Text> {
+  repaired = repair(text, separator)
+  var rows = csv.reader(repaired, separator)
+  has_row = rows.next() catch csv.ParseError(_) { false }
+  if has_row { rows.row } else { [] }
+}
+
+// Returns the separator that splits the first line into a log's columns.
+fn separator_of(text: Str) -> csv.Separator? {
+  separators.first_where(separator => {
+    headings = first_row(text, separator).map(comparable)
+    required_columns.all(column => headings.has(column))
+  })
+}
+
+// A log that has no such separator will be refused, and a guess helps to say why.
+fn guess_separator(text: Str) -> csv.Separator {
+  lines = text.trim_prefix(byte_order_mark).split('\n').filter(line => not line.is_blank())
+  separators.first_where(separator => has_swallowed_a_line(first_row(text, separator), separator))
+    else csv.guess_separator(lines.join("\n"))
+}
+
+pub fn has_header(text: Str) -> Bool { separator_of(with_lf_ends(text)) is not none }
+
+fn entry_of(at: Second, job: Str, kind: Str) -> Entry? {
+  if not kind.is_empty() { return :deed(Deed { at, job, kind }) }
+  if job.is_empty() { return none }
+  match comparable(job) {
+    "away" => :away(at)
+    "back" | "home" => :back(at)
+    else => :deed(Deed { at, job })
+  }
+}
+
+fn read_rows(text: Str) -> Log {
+  separator = separator_of(text) else guess_separator(text)
+  repaired = repair(text, separator)
+
+  // The scout stays a row ahead, since `rows` doesn't show the cells of a row of the wrong length.
+  var scout = csv.reader(repaired, separator)
+  check_next_row(edit scout, separator)
+  var rows = csv.named_reader(repaired, separator)
+  rows.rename_columns(comparable)
+  for column in required_columns {
+    if not rows.names.has(column) { fail Problem.missing_column(column) }
+  }
+
+  var people = Map<Text, Person>()
+  var period: Period? = none
+  loop {
+    // Once there's a date, there's a person, and whole days that cover every deed so far.
+    invariant if period is some(days) { people.size > 0 and is_whole_days(days) }
+    invariant every _, person in people {
+      if period is some(days) {
+        covers(days, person)
+      } else {
+        every entry in person.entries { entry is not :deed(_) }
+      }
+    }
+
+    check_next_row(edit scout, separator)
+    if not rows.next() { break }
+    if rows.row.all(cell => cell.is_blank()) { continue }
+
+    name = tidy(rows.get("who"))
+    if name.is_empty() { fail Problem.no_name(rows.line) }
+    edit person = people.get_or_insert(comparable(name), Person { name, entries: [] })
+
+    // A line with no job only says that someone lives here, so it needs no date.
+    written = tidy(rows.get("when"))
+    job = tidy(rows.get("what"))
+    kind = tidy(rows.get("kind"))
+    if written.is_empty() and job.is_empty() and kind.is_empty() { continue }
+
+    // Without its end, a day out would last for good.
+    if start_of_range(written) is some(start)
+        and entry_of(start, job, kind) is some(:away(_) | :back(_)) {
+      fail Problem.move_with_range(rows.line)
+    }
+
+    at = parse_time(written) else fail Problem.bad_time(rows.line, written)
+    entry = entry_of(at, job, kind)
+
+    // A move doesn't stretch the log's days, so that holidays can be written ahead.
+    if entry is none | some(:deed(_)) { period = including(period, at) }
+    if entry is some(noted) { person.entries.push(noted) }
+  }
+
+  days = period else {
+    has_moves = people.any((_, person) => not person.entries.is_empty())
+    fail if has_moves { Problem.only_moves } else { Problem.no_dates }
+  }
+
+  Log { people: people.values(), period: days }
+}
+
+pub fn decode(contents: [u8]) -> Str {
+  contents.utf8() else {
+    bad = contents.find_invalid_utf8() else panic("some byte isn't UTF-8")
+    fail Problem.not_utf8(with_lf_ends(contents[..bad].utf8_lossy()).count("\n") + 1)
+  }
+}
+
+pub fn parse(text: Str) -> Log {
+  claim if succeeds {
+    not result.people.is_empty() and is_whole_days(result.period)
+  }
+
+  claim if succeeds {
+    every person in result.people { covers(result.period, person) }
+  }
+
+  read_rows(with_lf_ends(text)) catch csv.ParseError(error) { fail Problem.bad_csv(error) }
+}
