@@ -1,7 +1,7 @@
 // Sorts jobs into kinds, and gives each kind a crayon.
 import unicode
 import ./log { Deed }
-import ./parser { comparable }
+import ./names { comparable }
 
 // Leaf green and bark brown are left out, so that work can't be mistaken for camouflage.
 pub table Crayon | wax: Str {

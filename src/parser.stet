@@ -1,15 +1,14 @@
 // Reads a chore log, which is CSV with the columns when, who, what and, if wanted, kind.
 import csv
-import time
-import unicode
 import ./log { Deed, Entry, Log, Period, Person, Second, seconds_per_day }
+import ./names { comparable, tidy }
+import ./times { parse_time, start_of_range }
 
 const required_columns = ["when", "who", "what"]
 const separators: List<csv.Separator> = [',', ';', '\t', '|']
 const leniency = csv.Leniency { quotes: :allow_bare, trim_around_quotes: true }
 const byte_order_mark = "\u{feff}"
 const blanks = ascii_set(" \t")
-const offset_starts = ascii_set("+-Zz")
 
 spec fn covers(period: Period, person: Person) -> Bool {
   every entry in person.entries {
@@ -58,59 +57,6 @@ fn including(period: Period?, at: Second) -> Period {
   end = start + seconds_per_day
   earlier = period else return Period { start, end }
   Period { start: min(start, earlier.start), end: max(end, earlier.end) }
-}
-
-// Returns none if the offset is malformed.
-fn without_offset(clock: Str) -> Str? {
-  start = clock.find_in(offset_starts) else return clock
-  _ = try time.parse("2000-01-01T00:00:00{clock[start..]}")
-  clock[..start]
-}
-
-// The date and the clock are taken as they're written. A date by itself counts as noon.
-fn parse_time(text: Str) -> Second? {
-  var stamp = without_invisibles(text).replace(" ", "T")
-
-  // RFC 3339 also allows a small t, and a leap second, which has to stay in its own day.
-  if time.parse(stamp) is not none { stamp = stamp.upper_ascii().replace(":60", ":59") }
-
-  (date, clock) = stamp.cut('T')
-  day = try time.Date.parse(date)
-  time_of_day = try time.TimeOfDay.parse(try without_offset(clock else "12:00"))
-  day.day_number() * seconds_per_day + time_of_day.ms_since_midnight() / 1000
-}
-
-// Returns the start of a time like "2027-01-04 09:00-17:00". That could be an offset too, but it's
-// how people write a range, where a program would write a T or the seconds.
-fn start_of_range(text: Str) -> Second? {
-  visible = without_invisibles(text)
-  (date, some(hours)) = visible.cut(' ') else return none
-  (clock, some(_)) = hours.cut('-') else return none
-  if clock.size == "09:00".size { parse_time("{date} {clock}") } else { none }
-}
-
-// U+2800 is a Braille cell with no dots, which people paste where a space isn't allowed.
-fn is_gap(c: Char) -> Bool {
-  c.is_space() or unicode.category(c) is :control or c == '\u{2800}'
-}
-
-fn can_be_seen(c: Char) -> Bool {
-  unicode.char_width(c) > 0 and not unicode.is_default_ignorable(c)
-}
-
-// Puts a cell on one line, with single spaces. A cell with nothing visible in it becomes empty.
-fn tidy(cell: Str?) -> Text {
-  unicode.split_where(cell else "", is_gap).filter(word => word.chars.any(can_be_seen)).join(" ")
-}
-
-// Pasted text may bring invisible characters with it, and a phone curls its apostrophes. Names,
-// kinds and headings are all compared in this form, so that neither makes any difference.
-pub fn comparable(text: Str) -> Text {
-  unicode.name_key(without_invisibles(tidy(text)).replace("’", "'"))
-}
-
-fn without_invisibles(text: Str) -> Text {
-  unicode.split_where(text, unicode.is_default_ignorable).join("")
 }
 
 // LF, CRLF and CR each end one line, even in a quoted cell. This is done to a log first, so the
