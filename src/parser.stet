@@ -2,13 +2,10 @@
 import csv
 import ./log { Deed, Entry, Log, Period, Person, Second, seconds_per_day }
 import ./names { comparable, tidy }
+import ./raw_csv { with_lf_ends }
 import ./times { parse_time, start_of_range }
 
 const required_columns = ["when", "who", "what"]
-const separators: List<csv.Separator> = [',', ';', '\t', '|']
-const leniency = csv.Leniency { quotes: :allow_bare, trim_around_quotes: true }
-const byte_order_mark = "\u{feff}"
-const blanks = ascii_set(" \t")
 
 spec fn covers(period: Period, person: Person) -> Bool {
   every entry in person.entries {
@@ -59,62 +56,18 @@ fn including(period: Period?, at: Second) -> Period {
   Period { start: min(start, earlier.start), end: max(end, earlier.end) }
 }
 
-// LF, CRLF and CR each end one line, even in a quoted cell. This is done to a log first, so the
-// rest of the reading only knows LF.
-fn with_lf_ends(text: Str) -> Text { text.replace("\r\n", "\n").replace("\r", "\n") }
-
-// To CSV, two stray quote marks make one cell of all that's between them. If that takes in another
-// row, the cell has both a line break and a separator.
-fn has_swallowed_a_line(row: [Text], separator: csv.Separator) -> Bool {
-  row.any(cell => cell.has(separator) and cell.has('\n'))
-}
-
 fn check_next_row(edit scout: csv.Reader, separator: csv.Separator) {
-  if scout.next() and has_swallowed_a_line(scout.row, separator) {
+  if scout.next() and raw_csv.has_swallowed_a_line(scout.row, separator) {
     fail Problem.lines_run_together(scout.line)
   }
 }
 
-// The reader only skips a line that's really empty. Line numbers and quoted cells stay as they are.
-fn with_blank_lines_emptied(text: Str) -> Text {
-  var kept = "", rest = text.trim_prefix(byte_order_mark), is_in_quotes = false
-  while not rest.is_empty() {
-    line = rest[..rest.find('\n').map(end => end + 1) else rest.size]
-    bare = line.trim_chars(blanks)
-    kept.add(if not is_in_quotes and bare is "" | "\n" { bare } else { line })
-    if line.count("\"") % 2 == 1 { is_in_quotes = not is_in_quotes }
-    rest = rest[line.size..]
-  }
-
-  kept
-}
-
-// Quote marks only come in pairs once the bare ones have been repaired, so that's done first.
-fn repair(text: Str, separator: csv.Separator) -> Text {
-  with_blank_lines_emptied(csv.repair(text, separator, leniency))
-}
-
-// Returns no cells if the row can't be read with this separator.
-fn first_row(text: Str, separator: csv.Separator) -> List<Text> {
-  repaired = repair(text, separator)
-  var rows = csv.reader(repaired, separator)
-  has_row = rows.next() catch csv.ParseError(_) { false }
-  if has_row { rows.row } else { [] }
-}
-
 // Returns the separator that splits the first line into a log's columns.
 fn separator_of(text: Str) -> csv.Separator? {
-  separators.first_where(separator => {
-    headings = first_row(text, separator).map(comparable)
+  raw_csv.separators.first_where(separator => {
+    headings = raw_csv.first_row(text, separator).map(comparable)
     required_columns.all(column => headings.has(column))
   })
-}
-
-// A log that has no such separator will be refused, and a guess helps to say why.
-fn guess_separator(text: Str) -> csv.Separator {
-  lines = text.trim_prefix(byte_order_mark).split('\n').filter(line => not line.is_blank())
-  separators.first_where(separator => has_swallowed_a_line(first_row(text, separator), separator))
-    else csv.guess_separator(lines.join("\n"))
 }
 
 pub fn has_header(text: Str) -> Bool { separator_of(with_lf_ends(text)) is not none }
@@ -130,8 +83,8 @@ fn entry_of(at: Second, job: Str, kind: Str) -> Entry? {
 }
 
 fn read_rows(text: Str) -> Log {
-  separator = separator_of(text) else guess_separator(text)
-  repaired = repair(text, separator)
+  separator = separator_of(text) else raw_csv.guess_separator(text)
+  repaired = raw_csv.repair(text, separator)
 
   // The scout stays a row ahead, since `rows` doesn't show the cells of a row of the wrong length.
   var scout = csv.reader(repaired, separator)
