@@ -62,21 +62,26 @@ Failure is Shown {
   }
 }
 
-// A log that's piped in can't be traced to its file, so this goes by what's in the file.
-fn holds_a_log(path: Path) -> Bool {
+// Nothing can be lost from a missing or empty file, and reading a device or a pipe could hang.
+fn is_file_with_contents(path: Path) -> Bool {
   stat = io.stat(path) else return false
-  if stat.kind is not :file or stat.size == 0 { return false }
+  stat.kind is :file and stat.size > 0
+}
+
+// A log mustn't be written to at all, even if it begins like a picture. So standard streams aren't
+// let through here: `-o /dev/stdout >> log.csv` replaces nothing, but would spoil the log. This
+// goes by what's in the file, since a log that's piped in can't be traced to it.
+fn holds_a_log(path: Path) -> Bool {
+  if not is_file_with_contents(path) { return false }
   var start = List<u8>()
   io.open(path).read_with(max_bytes: max_header_bytes, chunk => start.extend(chunk))
   parser.has_header(start.utf8_lossy())
 }
 
-// Only an earlier picture may be replaced. A standard stream is just added to, even if the shell
-// has sent it to a file.
-fn would_be_lost(path: Path) -> Bool {
-  if standard_streams.has(path.display()) { return false }
-  stat = io.stat(path) else return false
-  if stat.kind is not :file or stat.size == 0 { return false }
+// Any other file may be added to, but only an earlier picture may be replaced. A standard stream is
+// just added to, even if the shell has sent it to a file.
+fn would_replace_a_non_picture(path: Path) -> Bool {
+  if standard_streams.has(path.display()) or not is_file_with_contents(path) { return false }
   start = io.open(path).read_exact(0, picture_start.size) else return true
   start != picture_start.bytes
 }
@@ -92,11 +97,13 @@ fn run(options: Options) {
   // Nor is it any other chore log, or anything else but an earlier picture.
   claim before io.save_or_print(target, _) {
     if target is some(saved) {
-      holds_a_log(saved) returned false and would_be_lost(saved) returned false
+      holds_a_log(saved) returned false and would_replace_a_non_picture(saved) returned false
     }
   }
 
   (source, out) = (options.log.path(), options.out?.path())
+
+  // A log at --out is reported before any flaw in the log that's read.
   if out is some(path) {
     if source is some(named) and io.is_same_file(named, path) { fail Failure.out_is_the_log }
     if holds_a_log(path) { fail Failure.out_is_a_log }
@@ -106,8 +113,9 @@ fn run(options: Options) {
   text = parser.decode(contents)
   svg = poster.paint(parser.parse(text), options.title, options.seed, options.choice())
 
-  // This comes last, since a file may be written while we wait for the log.
-  if out is some(path) and would_be_lost(path) { fail Failure.out_is_not_a_picture }
+  // This comes last, since a file may be written while we wait for the log. So a flaw in the log
+  // is reported first.
+  if out is some(path) and would_replace_a_non_picture(path) { fail Failure.out_is_not_a_picture }
   io.save_or_print(out, add => add(svg))
 }
 

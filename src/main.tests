@@ -58,6 +58,21 @@ test "no chore log is overwritten, wherever the poster's own log comes from" wit
   })
 }
 
+test "a log at --out is reported before a flawed line, and any other file after it" with scenarios {
+  flawed = "when,who,what\n2027-01-04,Mum,cooked\n2027-01-05,,bins\n"
+  (earlier, reason) = each(
+    ("when,who,what\n2027-01-04,Mum,cooked\n", a_log),
+    ("Buy crayons.\n", "line 3: it doesn't say who"),
+  )
+
+  with_tool(() => {
+    write_file("log.csv", flawed)
+    write_file("earlier", earlier)
+    expect run_command("log.csv -o earlier") == refusal(reason)
+    expect read_file("earlier") == earlier and read_file("log.csv") == flawed
+  })
+}
+
 test "a log with a title above its header isn't overwritten" with scenarios {
   with_tool(() => {
     write_file("log.csv", "Our chores\n{chores}")

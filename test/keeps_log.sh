@@ -30,6 +30,7 @@ for out in log.csv ./log.csv hard.csv soft.csv; do
 done
 
 refused "$a_log" - -o original.csv < log.csv
+refused "$a_log" - -o /dev/stdout < original.csv >> log.csv
 
 # A new file, an earlier poster or a stream may be written, wherever the log comes from.
 "$PROGRAM" log.csv > printed.svg
