@@ -1,7 +1,7 @@
 // These tests read the list from the strokes in the finished SVG.
 import ./handwriting { Line, read_lines }
 import ./parser
-import ./picture { extent, groups, page_of }
+import ./picture { extent, groups, page_of, titles }
 import ./poster
 
 // Mum is at home, and everyone else has moved out, the last of them first.
@@ -20,8 +20,8 @@ fn list_on(svg: Str) -> List<Line> {
 test "the absent are named in the log's order, and have no insect" {
   svg = poster_without(["Gran", "Chen"])
   expect list_on(svg).map(line => line.text) == ["Away: Gran, Chen"]
-  expect groups(svg, "face").map(face => face.title) == ["Mum"]
-  expect groups(svg, "name").map(name => name.title) == ["Mum"]
+  expect titles(svg, "face") == ["Mum"]
+  expect titles(svg, "name") == ["Mum"]
 }
 
 expect not poster_without([]).contains("Away")

@@ -268,7 +268,6 @@ pub fn Portrait.joints(self, sitter: Sitter) -> List<Point> {
 
 // The blades of grass have their roots just below the ground.
 pub fn Portrait.ground(self) -> F64 {
-  scenery = picture.marks_in(picture.between(@svg, "</defs>", "<g class="))
-  tufts = scenery.filter(mark => mark.stroke == "#3f9d38")
+  tufts = picture.scenery_marks(@svg).filter(mark => mark.stroke == "#3f9d38")
   tufts.sum(tuft => picture.box_around(tuft.points).bottom) / F64(tufts.size) - 8
 }

@@ -2,28 +2,15 @@
 import ./families { Family, Portrait, Sitter, TravelingFamily, each_awkward_portrait }
 import ./log
 import ./parser
-import ./picture { Mark, Stamp, box_around, definitions, groups, page_of }
+import ./picture { Clump, Stamp, area, box_around, definitions, groups, page_of, titles }
 import ./poster
-
-data Clump { pieces: List<Stamp> = [], twigs: List<Mark> = [] }
-
-fn area(pieces: [Stamp]) -> F64 { pieces.sum(piece => piece.scale * piece.scale) }
 
 fn reach(pieces: [Stamp]) -> picture.Box {
   box_around(pieces.flat_map(piece => piece.box.corners()))
 }
 
-// Returns a clump for each joint. A shrub's joints come up twice, behind its body and in front.
 fn clumps_of(portrait: Portrait, sitter: Sitter) -> List<Clump> {
-  defined = definitions(portrait.svg)
-  var clumps = List.filled(sitter.chores() + 1, Clump {})
-  for index, group in portrait.parts(sitter, "foliage") {
-    edit clump = clumps[index % (sitter.chores() + 1)]
-    clump.pieces.append(group.stamps(defined))
-    clump.twigs.append(group.marks())
-  }
-
-  clumps
+  picture.clumps(portrait.svg, sitter.name, sitter.chores() + 1)
 }
 
 // A clump is centered on its joint, except that a shrub's leans toward its eyes and may be carried
@@ -266,8 +253,8 @@ test "a four-day lapse shows on a whole year's poster with no idlest" {
     + "2026-04-30 19:00,Ella,away\n"
   svg = poster.paint(parser.parse(text), "Us", 1)
   expect tallies(svg, ["Mum", "Ella"]) == [362, 120]
-  expect groups(svg, "prize").map(prize => prize.title) == ["Mum"]
-  expect groups(svg, "name").map(name => name.title).sorted() == ["Ella", "Mum"]
+  expect titles(svg, "prize") == ["Mum"]
+  expect titles(svg, "name").sorted() == ["Ella", "Mum"]
   expect area(pieces_of(svg, "Mum")).is_near(85, 1e-9)
 
   clump = pieces_of(svg, "Mum: nothing for 96 h")
@@ -280,7 +267,7 @@ test "of two who tie, the leafier has half a shrub's worth" {
     + daily(days_from(366, 393), "19:00,Jo,washing up")
   svg = poster.paint(parser.parse(text), "Us", 1)
   expect tallies(svg, ["Mum", "Jo"]) == [28, 28]
-  expect groups(svg, "prize").map(prize => prize.title).sorted() == ["Jo", "Mum"]
+  expect titles(svg, "prize").sorted() == ["Jo", "Mum"]
   expect area(pieces_of(svg, "Mum")).is_near(85, 1e-9)
   expect 0 < area(pieces_of(svg, "Jo")) < 84
 }

@@ -55,16 +55,15 @@ fn check_key(kinds: [Text]) {
 
   var taken = groups(svg, "name").map(name => extent(name.marks()))
   for index, entry in groups(svg, "key") {
-    marks = entry.marks()
-    start = marks.find_where(mark => mark.tag == "line").map(band => band + 2) else 0
+    (_, words) = entry.symbol_and_words()
     var unread = expected[index][..], bottom = 0.0
-    for line in read_lines(marks[start..], 20) {
+    for line in read_lines(words, 20) {
       expect unread.starts_with(line.text) and line.box.top > bottom
       (unread, bottom) = (unread[line.text.size..].trim_start(), line.box.bottom)
     }
 
     expect unread == ""
-    box = extent(marks)
+    box = extent(entry.marks())
     expect page_of(svg).contains(box) and not taken.any(other => other.overlaps(box))
     taken.push(box)
   }

@@ -1,7 +1,7 @@
 // These tests run the real main on a simulated machine.
 import server/scenarios { CommandResult, read_file, run_command, write_file }
 import ./handwriting { read_lines }
-import ./picture { groups }
+import ./picture { groups, titles }
 import ./crayon
 
 const chores = "when,who,what\n2027-01-04,Mum,bins\n,Dad,\n"
@@ -157,10 +157,8 @@ fn saved_poster(text: Str, options: Str) -> Text {
   read_file("poster.svg") else panic("the poster was saved")
 }
 
-fn titles(svg: Str, class: Str) -> List<Text> { groups(svg, class).map(group => group.title) }
-
 fn days_of(svg: Str) -> Text {
-  scenery = picture.marks_in(picture.between(svg, "</defs>", "<g class="))
+  scenery = picture.scenery_marks(svg)
   read_lines(scenery.filter(mark => mark.stroke == crayon.ink), 20)[0].text
 }
 

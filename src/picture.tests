@@ -113,6 +113,24 @@ pub fn groups(svg: Str, class: Str) -> List<Group> {
   })
 }
 
+pub fn titles(svg: Str, class: Str) -> List<Text> { groups(svg, class).map(group => group.title) }
+
+// The sky, the grass and the heading are painted before any group.
+pub fn scenery_marks(svg: Str) -> List<Mark> { marks_in(between(svg, "</defs>", "<g class=")) }
+
+// A segment's band runs from its lower joint to its upper one, in its color.
+pub fn Group.band(self) -> Mark {
+  @marks().first_where(mark => mark.tag == "line") else panic("a segment has a band")
+}
+
+// Splits an entry of the key into its segment, if it has one, and its words. A segment ends with
+// its band and then its outline.
+pub fn Group.symbol_and_words(self) -> (List<Mark>, List<Mark>) {
+  marks = @marks()
+  start = marks.find_where(mark => mark.tag == "line").map(band => band + 2) else 0
+  (copy marks[..start], copy marks[start..])
+}
+
 // A copy of a drawing that's defined elsewhere. `base` is where its (0, 0) is put.
 pub data Stamp { base: Point, scale: F64, wax: Text, box: Box }
 
@@ -135,6 +153,25 @@ pub fn Group.stamps(self, defined: Map<Text, List<Mark>>) -> List<Stamp> {
     outline = wax.points.map(at => base + (across * at.x + down * at.y) * scale)
     Stamp { base, scale, wax: wax.fill, box: box_around(outline) }
   })
+}
+
+// Returns how many full-grown pieces of foliage these come to.
+pub fn area(pieces: [Stamp]) -> F64 { pieces.sum(piece => piece.scale * piece.scale) }
+
+pub data Clump { pieces: List<Stamp> = [], twigs: List<Mark> = [] }
+
+// Returns a clump for each of someone's joints. A shrub's joints come up twice, behind its body and
+// in front.
+pub fn clumps(svg: Str, name: Str, joints: Size) -> List<Clump> {
+  defined = definitions(svg)
+  var found = List.filled(joints, Clump {})
+  for index, group in groups(svg, "foliage").filter(group => group.title.starts_with(name)) {
+    edit clump = found[index % joints]
+    clump.pieces.append(group.stamps(defined))
+    clump.twigs.append(group.marks())
+  }
+
+  found
 }
 
 // Returns the part of the picture that a viewer shows.

@@ -1,10 +1,10 @@
 // These tests read the finished SVG, and compare it with the log's own lines.
 import time
 import unicode
-import ./crayon { ink, point }
+import ./crayon { Point, ink }
 import ./handwriting { read_lines }
 import ./parser
-import ./picture { Group, between, groups, marks_in, page_of }
+import ./picture { Mark, between, groups, page_of, titles }
 
 table Who | spelled: Str {
   mum     | "Mum"
@@ -38,32 +38,24 @@ fn poster_of(rows: [Row], seed: u64 = 1) -> Text {
   paint(parser.parse(text), "Us", seed)
 }
 
-fn end_of(segment: Group, end: Int) -> crayon.Point {
-  x = between(segment.source, " x{end}=\"", "\"").to_float() else panic("x is a number")
-  y = between(segment.source, " y{end}=\"", "\"").to_float() else panic("y is a number")
-  point(x, y)
-}
-
-fn wax_of(segment: Group) -> Text {
-  between(between(segment.source, "<line", "/>"), "stroke=\"", "\"")
-}
-
-fn length_of(segment: Group) -> F64 { (end_of(segment, 2) - end_of(segment, 1)).length() }
+fn length_of(band: Mark) -> F64 { (band.points[1] - band.points[0]).length() }
 
 fn check_segments(rows: [Row], seed: u64) {
   all = groups(poster_of(rows, seed), "segment")
   expect all.size == rows.size
-  for segment in all { expect length_of(segment).is_near(length_of(all[0]), 1e-4) }
+  lengths = all.map(segment => length_of(segment.band()))
+  for length in lengths { expect length.is_near(lengths[0], 1e-4) }
 
   for who in Who.all {
     drawn = all.filter(segment => segment.title.starts_with(who.spelled))
     done = rows.filter(row => row.who == who).sorted_by(row => row.day)
     expect drawn.map(segment => segment.title)
       == done.map(row => "{who.spelled}, {date(row.day)}: {row.job.name}")
-    for i, segment in drawn {
-      expect wax_of(segment) == done[i].job.wax
-      expect end_of(segment, 2).y < end_of(segment, 1).y
-      if i > 0 { expect end_of(segment, 1) == end_of(drawn[i - 1], 2) }
+    bands = drawn.map(segment => segment.band())
+    for i, band in bands {
+      expect band.stroke == done[i].job.wax
+      expect band.points[1].y < band.points[0].y
+      if i > 0 { expect band.points[0] == bands[i - 1].points[1] }
     }
   }
 }
@@ -78,28 +70,14 @@ test "so do the thin bands of a long log" {
   check_segments(rows, 1)
 }
 
-// Returns the area of the foliage at each of a person's joints, in full-grown pieces.
-fn foliage_areas(svg: Str, who: Who, joints: Size) -> List<F64> {
-  var areas = List.filled(joints, 0.0)
-  clumps = groups(svg, "foliage").filter(clump => clump.title.starts_with(who.spelled))
-  for index, clump in clumps {
-    for piece in clump.source.split_text("<use ").list()[1..] {
-      size = between(piece, "scale(", ")").to_float() else panic("a scale is a number")
-      areas[index % joints] += size * size
-    }
-  }
-
-  areas
-}
-
 test "a longer lapse is drawn with more foliage, whoever it belongs to" (rows: List<Row>) {
   svg = poster_of(rows)
   var joints = List<(Int, F64)>()
   for who in Who.all {
     noons = rows.filter(row => row.who == who).map(row => row.day * 24 - 12).sorted()
     hours: List<Int> = [0] + noons + [28 * 24]
-    for i, area in foliage_areas(svg, who, noons.size + 1) {
-      joints.push((hours[i + 1] - hours[i], area))
+    for i, clump in picture.clumps(svg, who.spelled, noons.size + 1) {
+      joints.push((hours[i + 1] - hours[i], picture.area(clump.pieces)))
     }
   }
 
@@ -114,7 +92,7 @@ test "a longer lapse is drawn with more foliage, whoever it belongs to" (rows: L
 test "everyone has a face and a name, and nothing is painted after them" (rows: List<Row>) {
   svg = poster_of(rows)
   everyone = Who.all.map(who => "{who.spelled}").sorted()
-  expect groups(svg, "face").map(face => face.title).sorted() == everyone
+  expect titles(svg, "face").sorted() == everyone
   expect groups(svg, "name").map(name => "{name.title.trim_suffix(" (we think)")}").sorted()
     == everyone
 
@@ -133,12 +111,12 @@ fn is_winner(rows: [Row], who: Who) -> Bool {
 }
 
 test "everyone who did the most gets a prize, and nobody else" (rows: List<Row>) {
-  expect groups(poster_of(rows), "prize").map(prize => prize.title).sorted()
+  expect titles(poster_of(rows), "prize").sorted()
     == Who.all.filter(who => is_winner(rows, who)).map(who => "{who.spelled}").sorted()
 }
 
 test "only those who did the least are labeled (we think)" (rows: List<Row>) {
-  labels = groups(poster_of(rows), "name").map(name => name.title)
+  labels = titles(poster_of(rows), "name")
   for who in Who.all {
     did_least = Who.all.all(other => tally(rows, other) >= tally(rows, who))
     expect labels.has("{who.spelled} (we think)") == (did_least and not is_winner(rows, who))
@@ -158,27 +136,26 @@ test "each entry in the key is on the poster, and its words are beside its color
 ) {
   svg = poster_of(rows)
   for entry in groups(svg, "key") {
-    marks = entry.marks()
-    expect page_of(svg).contains(picture.extent(marks))
+    expect page_of(svg).contains(picture.extent(entry.marks()))
 
-    // The words are the strokes at the end, after a segment's outline if there is one.
-    start = marks.find_where(mark => mark.tag == "line").map(band => band + 2) else 0
-    words = read_lines(marks[start..], 20)
+    (symbol, strokes) = entry.symbol_and_words()
+    words = read_lines(strokes, 20)
     expect words.map(line => line.text) == [entry.title]
-    if start > 0 {
-      expect 0 < words[0].box.left - picture.extent(marks[..start]).right < 20
+    if not symbol.is_empty() {
+      expect 0 < words[0].box.left - picture.extent(symbol).right < 20
     }
   }
 }
 
 test "the heading gives the title and the log's days" {
   svg = poster_of([])
-  sky = marks_in(between(svg, "</defs>", "<g class=")).filter(mark => mark.box().bottom < 240)
-  titles = read_lines(sky.filter(mark => mark.stroke != ink), 74).filter(line => line.text == "Us")
+  sky = picture.scenery_marks(svg).filter(mark => mark.box().bottom < 240)
+  headings =
+    read_lines(sky.filter(mark => mark.stroke != ink), 74).filter(line => line.text == "Us")
   dates = read_lines(sky.filter(mark => mark.stroke == ink), 20)
-  expect titles.size == 1
+  expect headings.size == 1
   expect dates.map(line => line.text) == ["1 February 2027 to 28 February 2027"]
-  expect (titles + dates).all(line => page_of(svg).contains(line.box))
+  expect (headings + dates).all(line => page_of(svg).contains(line.box))
 }
 
 test "a kind that the log gives has one color, which the key names and no other kind has" {
@@ -191,19 +168,20 @@ test "a kind that the log gives has one color, which the key names and no other 
   svg = paint(parser.parse(text), "Us", 1)
   colors = Map.of(
     groups(svg, "key").filter(entry => entry.title != "doing nothing"),
-    entry => (entry.title, wax_of(entry)),
+    entry => (entry.title, entry.band().stroke),
   )
   expect Set.of(colors.values()).size == min(kinds, 15)
   for segment in groups(svg, "segment") {
     kind = segment.title.cut_last(' ').1?.to_int() else panic("the job ends with its kind's number")
-    expect colors.get(if kind < 14 { "kind {kind}" } else { "odd jobs" }) == wax_of(segment)
+    expect colors.get(if kind < 14 { "kind {kind}" } else { "odd jobs" }) == segment.band().stroke
   }
 }
 
 // Returns the joints and the color of every segment, which show whose each is and what kind.
-fn stripes(text: Str) -> List<(crayon.Point, Text)> {
+fn stripes(text: Str) -> List<(Point, Text)> {
   groups(paint(parser.parse(text), "Us", 1), "segment")
-    .map(segment => (end_of(segment, 2), wax_of(segment)))
+    .map(segment => segment.band())
+    .map(band => (band.points[1], band.stroke))
 }
 
 test "an invisible character changes no insect, wherever it is in the log" (
@@ -246,8 +224,8 @@ test "Dad isn't folded into a box when Gran has all of the foliage" {
   svg = paint(parser.parse(text), "Us", 1)
   dad = groups(svg, "segment").filter(segment => segment.title.starts_with("Dad"))
   expect dad.size == 52 and dad[0].title == "Dad, 2026-01-01: bins"
-  expect end_of(dad[0], 1).y - end_of(dad[51], 2).y > 51 * length_of(dad[0])
-  expect groups(svg, "name").map(name => name.title) == ["Gran", "Dad (we think)"]
+  expect dad[0].band().points[0].y - dad[51].band().points[1].y > 51 * length_of(dad[0].band())
+  expect titles(svg, "name") == ["Gran", "Dad (we think)"]
 }
 
 test "a poster can have no lapse at all" {
@@ -258,13 +236,13 @@ test "a poster can have no lapse at all" {
 
   svg = paint(parser.parse(text), "Us", 1)
   expect groups(svg, "foliage").all(clump => clump.source.is_blank())
-  expect groups(svg, "name").map(name => name.title) == ["Al", "Bo"]
+  expect titles(svg, "name") == ["Al", "Bo"]
 }
 
 // Returns the title of each segment on the poster for these days.
 fn segments_on(text: Str, choice: days.Choice) -> List<Text> {
   svg = paint(parser.parse(text), "Us", 1, choice) catch :everyone_away { return [] }
-  groups(svg, "segment").map(segment => segment.title)
+  titles(svg, "segment")
 }
 
 fn february(day: Int) -> time.Date { time.Date { year: 2027, month: 2, day } }
