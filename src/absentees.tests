@@ -1,8 +1,7 @@
 // These tests read the list from the strokes in the finished SVG.
 import ./handwriting { Line, read_lines }
-import ./parser
 import ./picture { extent, groups, page_of, titles }
-import ./poster
+import ./sample_logs { paint_log }
 
 // Mum is at home, and everyone else has moved out, the last of them first.
 fn poster_without(names: [Text]) -> Text {
@@ -10,7 +9,7 @@ fn poster_without(names: [Text]) -> Text {
   for name in names { text.add(",{name},\n") }
   text.add("2027-01-04,Mum,bins\n")
   for name in reverse names { text.add("2027-01-01,{name},away\n") }
-  poster.paint(parser.parse(text), "Us", 1)
+  paint_log(text)
 }
 
 fn list_on(svg: Str) -> List<Line> {

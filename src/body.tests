@@ -1,8 +1,7 @@
 // These tests measure the bodies in the finished SVG.
 import ./families { BusyFamily, Family, Portrait, TravelingFamily, each_awkward_portrait }
-import ./parser
 import ./picture { Mark, extent, groups, page_of }
-import ./poster
+import ./sample_logs { paint_log }
 
 const dishes_wax = "#2a6fdb"
 
@@ -74,7 +73,7 @@ fn contrast(segment: picture.Group) -> F64 {
 test "the joints in a run of bins stand out as well as those of dishes, cooking or pets" {
   jobs = ["bins", "bins", "bins", "dishes", "cooking", "pets"]
   text = "when,who,what\n" + jobs.map(job => "2027-01-04,Al,{job}\n").join("")
-  contrasts = groups(poster.paint(parser.parse(text), "Us", 1), "segment").map(contrast)
+  contrasts = groups(paint_log(text), "segment").map(contrast)
   expect contrasts.size == 6
   expect contrasts[..3].all(bins => contrasts[3..].all(other => bins >= other))
 }

@@ -1,9 +1,8 @@
 // Households for tests to paint. What a test expects comes from the log's own lines, and what it
 // finds comes from the finished SVG.
-import ./crayon { Point }
-import ./parser
+import ./crayon { Point, point }
 import ./picture { Group, Mark, groups }
-import ./poster
+import ./sample_logs { paint_log }
 
 const names: List<Text> = [
   "Mum",
@@ -107,7 +106,7 @@ fn paint_travelers(people: [(Int, Habit, Travel)], first_name: Int, seed: u64) -
   Portrait {
     sitters: everyone.filter(person => not person.is_absent()),
     absent: everyone.filter(person => person.is_absent()).map(person => person.name),
-    svg: poster.paint(parser.parse(log_text(everyone)), "Us", seed),
+    svg: paint_log(log_text(everyone), seed),
   }
 }
 
@@ -264,6 +263,11 @@ pub fn Portrait.head(self, sitter: Sitter) -> picture.Box { @marks(sitter, "face
 pub fn Portrait.joints(self, sitter: Sitter) -> List<Point> {
   bands = @marks(sitter, "segment").filter(mark => mark.tag == "line")
   bands.first_items(1).map(band => band.points[0]) + bands.map(band => band.points[1])
+}
+
+// The same, but with no segments there's still one joint, under the head.
+pub fn Portrait.joints_or_neck(self, sitter: Sitter) -> List<Point> {
+  if sitter.chores() == 0 { [@head(sitter).center() + point(0, 39.6)] } else { @joints(sitter) }
 }
 
 // The blades of grass have their roots just below the ground.

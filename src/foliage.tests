@@ -1,9 +1,7 @@
 // These tests look for the leaves and bark in the finished SVG.
 import ./families { Family, Portrait, Sitter, TravelingFamily, each_awkward_portrait }
-import ./log
-import ./parser
 import ./picture { Clump, Stamp, area, box_around, definitions, groups, page_of, titles }
-import ./poster
+import ./sample_logs { date_from_2026, paint_log }
 
 fn reach(pieces: [Stamp]) -> picture.Box {
   box_around(pieces.flat_map(piece => piece.box.corners()))
@@ -35,13 +33,12 @@ fn check_places(portrait: Portrait) {
   (page, ground) = (page_of(portrait.svg), portrait.ground())
   for sitter in portrait.sitters {
     (head, joints, is_shrub) =
-      (portrait.head(sitter), portrait.joints(sitter), portrait.is_shrub(sitter))
+      (portrait.head(sitter), portrait.joints_or_neck(sitter), portrait.is_shrub(sitter))
     for index, clump in clumps_of(portrait, sitter) {
       if clump.pieces.is_empty() { continue }
       expect page.contains(reach(clump.pieces))
 
-      // With no segments, the one joint is under the head.
-      joint = joints.get(index) else head.center() + point(0, 39.6)
+      joint = joints[index]
       leans_to = if is_shrub { joint.mix(head.center(), 0.4) } else { joint }
 
       // Only a small clump may be carried, and no further than a whole shrub's outer leaves.
@@ -114,7 +111,7 @@ test "and in awkward households" { check_leafiest(each_awkward_portrait()) }
 test "one more second shows in the file, in a day or in 10,000 years" {
   (first, last) = each(("2027-01-04", "2027-01-04"), ("0000-01-01", "9999-12-31"))
   text = "when,who,what\n{first} 00:00:01,Al,a\n{first} 00:00:02,Bo,a\n{last},Cy,\n"
-  svg = poster.paint(parser.parse(text), "Us", 1)
+  svg = paint_log(text)
   [al, bo] = ["Al", "Bo"].map(name => {
     clumps = groups(svg, "foliage").filter(clump => clump.title.starts_with(name))
     clumps.map(clump => area(clump.stamps(definitions(svg))))
@@ -227,7 +224,7 @@ test "time away grows no foliage, and the rest is in its place" (family: Traveli
 
 // Returns a line for each of these days, which count from 1 January 2026.
 fn daily(days: [Int], rest: Str) -> Text {
-  days.map(day => "{log.date_of((20_454 + day) * 86_400)} {rest}\n").join("")
+  days.map(day => "{date_from_2026(day)} {rest}\n").join("")
 }
 
 fn days_from(first: Int, last: Int) -> List<Int> {
@@ -251,7 +248,7 @@ test "a four-day lapse shows on a whole year's poster with no idlest" {
     + daily(days_from(0, 149) + days_from(153, 364), "18:00,Mum,cooked")
     + daily(days_from(0, 119), "18:00,Ella,washing up")
     + "2026-04-30 19:00,Ella,away\n"
-  svg = poster.paint(parser.parse(text), "Us", 1)
+  svg = paint_log(text)
   expect tallies(svg, ["Mum", "Ella"]) == [362, 120]
   expect titles(svg, "prize") == ["Mum"]
   expect titles(svg, "name").sorted() == ["Ella", "Mum"]
@@ -265,7 +262,7 @@ test "of two who tie, the leafier has half a shrub's worth" {
   text = "when,who,what\n"
     + daily(days_from(365, 374) + days_from(378, 395), "18:00,Mum,cooked")
     + daily(days_from(366, 393), "19:00,Jo,washing up")
-  svg = poster.paint(parser.parse(text), "Us", 1)
+  svg = paint_log(text)
   expect tallies(svg, ["Mum", "Jo"]) == [28, 28]
   expect titles(svg, "prize").sorted() == ["Jo", "Mum"]
   expect area(pieces_of(svg, "Mum")).is_near(85, 1e-9)

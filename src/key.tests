@@ -1,9 +1,8 @@
 import unicode
 import ./handwriting { read_lines }
 import ./log { Deed }
-import ./parser
 import ./picture { extent, groups, page_of }
-import ./poster
+import ./sample_logs { paint_log }
 
 fn labels_of(deeds: [Deed]) -> List<Text> {
   entries(Palette.new(deeds), 980).map(entry => entry.label)
@@ -48,7 +47,7 @@ test "the key changes no small letter, in any alphabet" {
 // space or inside a word, so the lines have to spell out the kind with or without one between them.
 fn check_key(kinds: [Text]) {
   text = "when,who,what,kind\n" + kinds.map(kind => "2027-01-04,Al,,{kind}\n").join("")
-  svg = poster.paint(parser.parse(text), "Us", 1)
+  svg = paint_log(text)
   commonest_first = Set.of(kinds).keys().sorted_by(kind => -kinds.count(other => other == kind))
   expected: List<Text> = commonest_first + ["doing nothing"]
   expect groups(svg, "key").size == expected.size

@@ -1,9 +1,8 @@
 // These tests read the names and the tallies from the strokes in the finished SVG.
 import ./families { Family, Portrait, Sitter, TravelingFamily, each_awkward_portrait }
 import ./handwriting { Line, read_lines }
-import ./parser
 import ./picture { Mark, extent, groups, page_of }
-import ./poster
+import ./sample_logs { paint_log }
 
 data Label { name: List<Line>, tally: List<Line>, arrow: List<Mark> }
 
@@ -126,7 +125,7 @@ test "Dad's label and arrow are clear of Mum's plunger" {
     2027-01-10 12:00,Mum,bins
     2027-01-10 17:00,Mum,ironing
     """
-  svg = poster.paint(parser.parse(text), "Our Family", 2)
+  svg = paint_log(text, seed: 2, title: "Our Family")
   [mum, dad] = groups(svg, "name") else panic("there are two labels")
   [prize] = groups(svg, "prize") else panic("there's one prize")
   expect (mum.title, dad.title, prize.title) == ("Mum", "Dad (we think)", "Mum")

@@ -41,11 +41,7 @@ fn check_legs(portrait: Portrait) {
   for sitter in portrait.sitters.filter(sitter => not portrait.is_shrub(sitter)) {
     marks = portrait.marks(sitter, "limbs")
     legs = marks.filter(mark => mark.thickness == limb_width)
-
-    // With no segments, the one joint is under the head.
-    neck = portrait.head(sitter).center() + point(0, 39.6)
-    body = picture.box_around(if sitter.chores() == 0 { [neck] } else { portrait.joints(sitter) })
-      .grown(0.1)
+    body = picture.box_around(portrait.joints_or_neck(sitter)).grown(0.1)
     feet = legs.filter_map(leg => leg.points.last())
     expect legs.size == 6 and legs.all(leg => body.has(leg.points[0]))
     expect feet.count(foot => (foot.y - ground).abs() < 10) >= 2

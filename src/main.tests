@@ -1,8 +1,9 @@
 // These tests run the real main on a simulated machine.
 import server/scenarios { CommandResult, read_file, run_command, write_file }
+import ./crayon
 import ./handwriting { read_lines }
 import ./picture { groups, titles }
-import ./crayon
+import ./sample_logs { LineBreak, both_ways }
 
 const chores = "when,who,what\n2027-01-04,Mum,bins\n,Dad,\n"
 const a_log = "--out is a chore log, which would be lost"
@@ -533,28 +534,20 @@ table Words | written: Str {
   opening   | "2027-01-05,美咲,\"cooked"
   mistyped  | "soon,Al"
   spaces    | " "
-}
-
-table Ending | written: Str | lines: Int {
-  lf         | "\n"         | 1
-  cr_lf      | "\r\n"       | 1
-  cr         | "\r"         | 1
-  lf_then_cr | "\n\r"       | 2
-  cr_cr_lf   | "\r\r\n"     | 2
+  empty     | ""
 }
 
 test "the first bad byte's line is named, whatever else is wrong with the log" (
-  above: List<(Words, Ending)>,
+  above: List<(Words, LineBreak)>,
   beside: Words?,
   choice: u8,
   is_last: Bool,
 ) with scenarios {
-  start = above.map(((words, end)) => "{words.written}{end.written}").join("")
+  (start, _) = both_ways(above.map(((words, end)) => (words.written, end)))
   bad = bad_bytes[Int(choice) % bad_bytes.size]
   rest: List<u8> = if is_last { [] } else { concat(["\r\nand another ", bad, "\n"]) }
-  line = 1 + above.sum(((_, end)) => end.lines)
   with_tool(() => {
     expect outcome_for(concat([start, beside?.written else "", bad, rest]))
-      == refusal("line {line}: the log isn't UTF-8 text")
+      == refusal("line {above.size + 1}: the log isn't UTF-8 text")
   })
 }

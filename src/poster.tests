@@ -3,8 +3,8 @@ import time
 import unicode
 import ./crayon { Point, ink }
 import ./handwriting { read_lines }
-import ./parser
 import ./picture { Mark, between, groups, page_of, titles }
+import ./sample_logs { date_from_2026, paint_log }
 
 table Who | spelled: Str {
   mum     | "Mum"
@@ -35,7 +35,7 @@ fn poster_of(rows: [Row], seed: u64 = 1) -> Text {
     text.add("{date(row.day)},{row.who.spelled},{row.job.name}\n")
   }
 
-  paint(parser.parse(text), "Us", seed)
+  paint_log(text, seed)
 }
 
 fn length_of(band: Mark) -> F64 { (band.points[1] - band.points[0]).length() }
@@ -165,7 +165,7 @@ test "a kind that the log gives has one color, which the key names and no other 
     text.add("2027-02-01,Al,dishes {kind},Kind {kind}\n".repeat(kinds - kind))
   }
 
-  svg = paint(parser.parse(text), "Us", 1)
+  svg = paint_log(text)
   colors = Map.of(
     groups(svg, "key").filter(entry => entry.title != "doing nothing"),
     entry => (entry.title, entry.band().stroke),
@@ -179,7 +179,7 @@ test "a kind that the log gives has one color, which the key names and no other 
 
 // Returns the joints and the color of every segment, which show whose each is and what kind.
 fn stripes(text: Str) -> List<(Point, Text)> {
-  groups(paint(parser.parse(text), "Us", 1), "segment")
+  groups(paint_log(text), "segment")
     .map(segment => segment.band())
     .map(band => (band.points[1], band.stroke))
 }
@@ -213,15 +213,13 @@ test "nor does one in the name of a shrub beside the prize" {
 
 test "Dad isn't folded into a box when Gran has all of the foliage" {
   var text = "when,who,what\n"
-  for week in 0..52 {
-    text.add("{log.date_of((20_454 + 7 * week) * 86_400)},Dad,bins\n")
-  }
+  for week in 0..52 { text.add("{date_from_2026(7 * week)},Dad,bins\n") }
 
   for day in 1..=30 {
     for clock in ["09:00", "18:00"] { text.add("2026-01-{day.zero_pad(2)} {clock},Gran,cooked\n") }
   }
 
-  svg = paint(parser.parse(text), "Us", 1)
+  svg = paint_log(text)
   dad = groups(svg, "segment").filter(segment => segment.title.starts_with("Dad"))
   expect dad.size == 52 and dad[0].title == "Dad, 2026-01-01: bins"
   expect dad[0].band().points[0].y - dad[51].band().points[1].y > 51 * length_of(dad[0].band())
@@ -234,14 +232,14 @@ test "a poster can have no lapse at all" {
     text.add(["home", "bins", "away"].map(job => "2027-01-04,{name},{job}\n").join(""))
   }
 
-  svg = paint(parser.parse(text), "Us", 1)
+  svg = paint_log(text)
   expect groups(svg, "foliage").all(clump => clump.source.is_blank())
   expect titles(svg, "name") == ["Al", "Bo"]
 }
 
 // Returns the title of each segment on the poster for these days.
 fn segments_on(text: Str, choice: days.Choice) -> List<Text> {
-  svg = paint(parser.parse(text), "Us", 1, choice) catch :everyone_away { return [] }
+  svg = paint_log(text, choice: choice) catch :everyone_away { return [] }
   titles(svg, "segment")
 }
 

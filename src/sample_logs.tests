@@ -1,8 +1,20 @@
-// Logs for tests to read, and short ways to say what came of reading one.
+// Logs for tests to read, and short ways to read one or to paint it.
+import time
+import ./days
 import ./log { Entry, Log }
 import ./parser { parse }
+import ./poster
 
 pub fn with_header(lines: Str) -> Log { parse("when,who,what\n{lines}") }
+
+pub fn paint_log(
+  text: Str,
+  seed: u64 = 1,
+  choice: days.Choice = days.whole_log,
+  title: Str = "Us",
+) -> Text {
+  poster.paint(parse(text), title, seed, choice)
+}
 
 fn word_for(entry: Entry) -> Text {
   match entry {
@@ -114,4 +126,9 @@ pub fn both_ways(lines: [(Text, LineBreak)]) -> (Text, Text) {
   }
 
   (mixed, plain)
+}
+
+// Counts from 0 for 1 January 2026.
+pub fn date_from_2026(day: Int) -> time.Date {
+  time.Date { year: 2026, month: 1, day: 1 }.plus_days(day) else panic("it's within the calendar")
 }

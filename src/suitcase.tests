@@ -1,8 +1,7 @@
 // These tests look for the suitcases in the finished SVG.
 import ./families { Portrait, TravelingFamily, each_awkward_portrait }
-import ./parser
 import ./picture { extent, groups, page_of }
-import ./poster
+import ./sample_logs { paint_log }
 
 test "a suitcase takes 24 hours away, in one trip or several" {
   (back, suitcases) = each(("11:59:59", 0), ("12:00", 1))
@@ -14,7 +13,7 @@ test "a suitcase takes 24 hours away, in one trip or several" {
     2027-01-04,Mum,bins
     2027-01-07,Mum,bins
     """
-  expect groups(poster.paint(parser.parse(text), "Us", 1), "suitcase").size == suitcases
+  expect groups(paint_log(text), "suitcase").size == suitcases
 }
 
 fn check_suitcases(portrait: Portrait) {
