@@ -63,7 +63,9 @@ test "ties go in the log's order" {
   expect times([did(10), :back(10)]) == ([10, 90], 0)
 }
 
-// This is the ticket's rule, word for word, for one second. `entries` are in the log's order.
+// A slow model of who's away, for one second, that shares no code with `Member.new`. A trip lasts
+// from an `away` until the next `back` or chore, and someone whose first entry is a `back` was away
+// until then. `entries` are in the log's order.
 fn was_away(entries: [Entry], second: Int) -> Bool {
   order = List.filled_by(entries.size, line => (entries[line].at(), line)).sorted()
   history = order.map(((_, line)) => entries[line])

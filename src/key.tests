@@ -43,8 +43,8 @@ test "the key changes no small letter, in any alphabet" {
   }
 }
 
-// The rest of these tests read the key from the strokes in the finished SVG. A line may end at a
-// space or inside a word, so the lines have to spell out the kind with or without one between them.
+// Reads the key from the strokes in the finished SVG. A line may end at a space or inside a word,
+// so the lines have to spell out the kind with or without one between them.
 fn check_key(kinds: [Text]) {
   text = "when,who,what,kind\n" + kinds.map(kind => "2027-01-04,Al,,{kind}\n").join("")
   svg = paint_log(text)

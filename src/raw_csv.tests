@@ -1,9 +1,13 @@
 // These tests read whole logs, since a repair only matters for the rows that come of it.
+import server/scenarios { run_command }
+import ./main { refusal, saved_poster, with_tool }
 import ./parser { Problem, has_header, parse }
+import ./picture { titles }
 import ./sample_logs {
   Cell, LineBreak, Lines, Separator, Style, as_csv, both_ways, complaint, jobs, with_header,
   written,
 }
+import ./summary { insects }
 
 test "punctuation in a cell or a heading isn't taken for the separator" {
   typed = "when, who, what\n2027-01-04, Al, \"wash, dry; fold\"\n2027-01-05, Al, a;b\n2027-01-06, Al, c;d\n"
@@ -193,4 +197,23 @@ test "every line end counts once, in a quoted cell or out of it" (ends: [LineBre
   lines = List.filled_by(8, i => (written[i], ends[i]))
   expect parse(both_ways(lines).0) fails Problem.bad_time(8, _)
   expect jobs(parse(both_ways(lines[..7]).0)) == ["Al: washed and folded", "Mum: cooked"]
+}
+
+test "nobody vanishes from a log with a blank first line and mixed line ends" with scenarios {
+  text =
+    "\nwhen,who,what,note\r2027-01-04,Mum,cooked,\n2027-01-05,Sam,bins,\r2027-01-06,Dad,mowed,\n"
+  with_tool(() => {
+    svg = saved_poster(text, "")
+    expect insects(svg)
+      == ["Dad: 1 chore (60, 12)", "Mum: 1 chore (12, 60)", "Sam: 1 chore (36, 36)"]
+    expect titles(svg, "prize").sorted() == ["Dad", "Mum", "Sam"]
+  })
+}
+
+test "a CR in a quoted cell counts as a line end" with scenarios {
+  text = "when,who,what\r2027-01-04,Mum,\"cooked\rand served\"\r\n2027-01-05,Sam,bins\n2027-01-66,Dad,mowed\r"
+  with_tool(() => {
+    expect run_command("-", input: text)
+      == refusal("line 5: expected a time like 2027-01-04 or 2027-01-04 18:30, not 2027-01-66")
+  })
 }

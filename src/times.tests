@@ -1,5 +1,9 @@
+import server/scenarios { run_command }
+import ./main { refusal, saved_poster, with_tool }
 import ./parser { Problem, parse }
+import ./picture { titles }
 import ./sample_logs { complaint, with_header }
+import ./summary { insects }
 
 expect parse_time("1970-01-02") == 36 * 3600
 expect parse_time("1970-01-01 01:30") == 5400
@@ -95,4 +99,44 @@ test "a move's offset is ignored if it has a T, seconds or no minus sign" (
         == [day * 86_400 + clock.hour * 3600 + clock.minute * 60]
     }
   }
+}
+
+const one_time_each = "a move takes one time, not a range, so write separate away and back lines"
+
+test "a day out that's written as a range is refused, even outside the chosen days" with scenarios {
+  day_out = """
+    when,who,what
+    2027-01-04,Mum,cooked
+    2027-01-06,Sam,bins
+    2027-01-10,Mum,bins
+    2027-01-04 09:00-17:00,Dad,away
+    """
+  return_trip = """
+    when,who,what
+    2027-01-04,Mum,cooked
+    2026-12-20 09:00-11:00,Dad,Back
+    2027-01-10,Mum,bins
+    """
+  with_tool(() => {
+    expect run_command("-", input: day_out) == refusal("line 5: {one_time_each}")
+    expect run_command("- --week 2027-01-04", input: return_trip)
+      == refusal("line 3: {one_time_each}")
+  })
+}
+
+test "a chore's range counts at its start, and a move may still have an offset" with scenarios {
+  text = """
+    when,who,what
+    2027-01-04 09:00-11:00,Mum,mowed
+    2027-01-06,Sam,bins
+    2027-01-10,Mum,bins
+    2027-01-04T09:00-08:00,Dad,away
+    2027-01-04 17:00:00-08:00,Dad,back
+    """
+  with_tool(() => {
+    svg = saved_poster(text, "")
+    expect insects(svg)
+      == ["Dad (we think): 0 chores (160)", "Mum: 2 chores (9, 147, 12)", "Sam: 1 chore (60, 108)"]
+    expect titles(svg, "prize") == ["Mum"] and titles(svg, "suitcase").is_empty()
+  })
 }
