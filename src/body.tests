@@ -56,7 +56,9 @@ test "each segment is colored in from joint to joint, and bodies stand apart" (f
   check_bodies(family.portrait())
 }
 
-test "so they do in awkward households" { check_bodies(each_awkward_portrait()) }
+test "segments are colored in and bodies stand apart in awkward households" {
+  check_bodies(each_awkward_portrait())
+}
 
 // From 0 for black to 255 for white.
 fn brightness(wax: Str) -> F64 {
@@ -103,7 +105,7 @@ test "a body is solid wax, however thin its segments are" (family: BusyFamily) {
   check_solid(family.portrait())
 }
 
-test "so is the corner where a crouching body folds" {
+test "a crouching body is solid wax at the corners where it folds" {
   check_solid(families.steady_portrait([314, 163], 0))
 }
 
@@ -122,9 +124,13 @@ test "whoever did more holds their head higher" (family: Family) {
   check_ranking(family.portrait())
 }
 
-test "and in awkward households" { check_ranking(each_awkward_portrait()) }
+test "more chores hold a head higher in awkward households" {
+  check_ranking(each_awkward_portrait())
+}
 
-test "so they do beside someone excused, and bodies still stand apart" (family: TravelingFamily) {
+test "with trips and excuses, more chores hold a head higher and bodies stand apart" (
+  family: TravelingFamily,
+) {
   portrait = family.portrait()
   check_ranking(portrait)
   check_bodies(portrait)

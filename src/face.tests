@@ -49,7 +49,9 @@ test "each face is on the poster and on its neck, with two eyes and room to itse
   check_faces(family.portrait())
 }
 
-test "so are the faces of awkward households" { check_faces(each_awkward_portrait()) }
+test "each face is whole, on its neck and clear of the others in awkward households" {
+  check_faces(each_awkward_portrait())
+}
 
 fn check_antennae(portrait: Portrait) {
   marks = picture.marks_in(portrait.svg)

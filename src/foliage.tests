@@ -80,7 +80,9 @@ test "a longer lapse has more foliage, and equal ones have the same" (family: Fa
   check_amounts(family.portrait())
 }
 
-test "so they do in awkward households" { check_amounts(each_awkward_portrait()) }
+test "a longer lapse has more foliage in awkward households" {
+  check_amounts(each_awkward_portrait())
+}
 
 fn check_leafiest(portrait: Portrait) {
   squares = portrait.sitters.map(sitter => sitter.lapses().sum(lapse => lapse * lapse))
@@ -101,12 +103,14 @@ test "if anyone has a lapse, somebody has half a shrub" (family: TravelingFamily
   check_leafiest(family.portrait())
 }
 
-test "so they do if everyone ties" (family: Family) {
+test "somebody has half a shrub even if everyone ties" (family: Family) {
   people = family.people.map(((_, habit)) => (family.people[0].0, habit))
   check_leafiest(Family { ..family, people }.portrait())
 }
 
-test "and in awkward households" { check_leafiest(each_awkward_portrait()) }
+test "somebody has half a shrub in awkward households that have a lapse" {
+  check_leafiest(each_awkward_portrait())
+}
 
 test "one more second shows in the file, in a day or in 10,000 years" {
   (first, last) = each(("2027-01-04", "2027-01-04"), ("0000-01-01", "9999-12-31"))
@@ -162,7 +166,10 @@ test "among steady workers the idlest is a shrub" (family: Family) {
   check_shrubs(Family { ..family, people }.portrait())
 }
 
-test "however much they all did" (most: families.ManyChores, shares: [u8; 2]) {
+test "among steady workers the idlest is a shrub, even in a long log" (
+  most: families.ManyChores,
+  shares: [u8; 2],
+) {
   others = [(shares[0], families.Habit.steady), (shares[1], families.Habit.steady)]
   check_shrubs(families.BusyFamily { most, others, seed: 0 }.portrait())
 }
@@ -190,7 +197,9 @@ test "the idlest crouch if each has half a shrub, and everyone else stands" (fam
   check_postures(family.portrait())
 }
 
-test "so they crouch or stand in awkward households" { check_postures(each_awkward_portrait()) }
+test "only the idlest with half a shrub crouch in awkward households" {
+  check_postures(each_awkward_portrait())
+}
 
 // The shrub's own segments may be partly hidden, but most of its leaves are behind them.
 fn check_layers(portrait: Portrait) {
@@ -212,7 +221,9 @@ test "no leaf is in front of anyone's stripes but a shrub's" (family: Family) {
   check_layers(family.portrait())
 }
 
-test "nor in awkward households" { check_layers(each_awkward_portrait()) }
+test "leaves only cover a shrub's stripes in awkward households" {
+  check_layers(each_awkward_portrait())
+}
 
 test "time away grows no foliage, and the rest is in its place" (family: TravelingFamily) {
   portrait = family.portrait()

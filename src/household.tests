@@ -52,11 +52,11 @@ test "a newcomer was away until they came, even if that's after the period" {
   expect times([did(-5), :back(40)]) == ([100], 0)
 }
 
-test "other moves change nothing" {
+test "a second away or a second back changes no lapse" {
   expect times([:away(10), :away(20), :back(30), :back(40)]) == ([80], 20)
 }
 
-test "ties go in the log's order" {
+test "a move and a chore at the same second go in the log's order" {
   expect times([did(10), :away(10)]) == ([10, 0], 90)
   expect times([:away(10), did(10)]) == ([10, 90], 0)
   expect times([:back(10), did(10)]) == ([0, 90], 10)

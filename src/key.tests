@@ -88,8 +88,10 @@ test "a kind of up to 80 characters is on the poster in full, with room to itsel
   }))
 }
 
-test "so are the widest kinds, and those that differ only at the end" {
+test "the key has the widest kinds in full, and those that differ only at the end" {
   check_key(["w", "掃", "é"].flat_map(letter => [letter.repeat(80), letter.repeat(79) + "a"]))
 }
 
-test "so is one character that's wider than the poster" { check_key(["क्".repeat(100)]) }
+test "the key has all of a single character that's wider than the poster" {
+  check_key(["क्".repeat(100)])
+}

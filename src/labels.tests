@@ -83,9 +83,13 @@ test "each name and tally reads right, is with its owner, and has room to itself
   check_labels(family.portrait())
 }
 
-test "so do the labels of awkward households" { check_labels(each_awkward_portrait()) }
+test "labels read right and have room to themselves in awkward households" {
+  check_labels(each_awkward_portrait())
+}
 
-test "so do those of travelers, and the absent are named once" (family: TravelingFamily) {
+test "travelers' labels read right and have room, and the absent are named once" (
+  family: TravelingFamily,
+) {
   portrait = family.portrait()
   check_labels(portrait)
   expect groups(portrait.svg, "name").size == portrait.sitters.size
@@ -110,7 +114,7 @@ test "labels and arrows are clear of a short winner's prize" (
 
 // A longer name has more rows, and so reaches a taller winner's prize. If the winner's chores all
 // come early, the idlest may have too little foliage to crouch.
-test "and of any winner's, whatever the name, crouching or standing" {
+test "the idlest's label clears any winner's prize, with any name and posture" {
   (most, first_name) = (each(1..=10), each(0, 2, 3, 5))
   people: List<(families.Chores, families.Habit)> =
     each([(most, :steady), (0, :steady)], [(most, :early), (most - 1, :steady)])

@@ -53,9 +53,11 @@ test "legs grow from their owner's body, and two of them reach the ground" (fami
   check_legs(family.portrait())
 }
 
-test "so they do in awkward households" { check_legs(each_awkward_portrait()) }
+test "legs grow from the body and reach the ground in awkward households" {
+  check_legs(each_awkward_portrait())
+}
 
-test "the excused have theirs, even with no chores" (family: TravelingFamily) {
+test "the excused have six legs, even with no chores" (family: TravelingFamily) {
   check_legs(family.portrait())
 }
 

@@ -104,7 +104,7 @@ test "a file that isn't a picture keeps every byte" (part: PartOfTag, rest: List
   })
 }
 
-test "so does one that's nearly a picture, or in UTF-16" with scenarios {
+test "a file that's nearly a picture, or in UTF-16, keeps every byte" with scenarios {
   earlier = concat([each("<sv", "\n", " <svg>", "<SVG>", "<?xml?><svg>", "w\0h\0e\0n\0")])
   with_tool(() => {
     expect save_over(earlier) == (refusal(not_a_picture), some(earlier))

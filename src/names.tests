@@ -11,7 +11,7 @@ test "an invisible character doesn't split a person in two" {
   expect jobs(with_header("2027-01-04,Dad,a\n2027-01-05,{pasted},b\n")) == ["Dad: a+b"]
 }
 
-test "nor does a phone's curly apostrophe, or a blank that isn't a space" {
+test "a curly apostrophe or a blank that isn't a space doesn't split a person in two" {
   pasted = each("D’Arcy", "D'Arcy\u{2800}")
   expect jobs(with_header("2027-01-04,D'Arcy,a\n2027-01-05,{pasted},b\n")) == ["D'Arcy: a+b"]
 }

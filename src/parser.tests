@@ -16,7 +16,7 @@ test "away, back and home are moves, however they're spelled" {
   expect jobs(log) == ["Al: bins+(away)+(back)"]
 }
 
-test "they're chores with any other word, or with a kind" {
+test "away, back and home are chores if they come with another word or a kind" {
   (job, kind) =
     each(("put toys away", ""), ("back home", ""), ("away!", ""), ("away", "tidying"), ("", "home"))
   log = parse("when,who,what,kind\n1970-01-01,Al,{job},{kind}")

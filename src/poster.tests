@@ -64,7 +64,7 @@ test "segments match the log from tail to head, and are equally long" (rows: Lis
   check_segments(rows, seed)
 }
 
-test "so do the thin bands of a long log" {
+test "the thin bands of a long log match it from tail to head, and are equally long" {
   rows =
     List.filled_by(400, i => Row { day: 1 + i % 28, who: Who.all[i % 7 % 4], job: Job.all[i % 3] })
   check_segments(rows, 1)
@@ -205,7 +205,7 @@ test "an invisible character changes no insect, wherever it is in the log" (
 }
 
 // U+115F needs a font, where it takes enough room to make the name wider than "(we think)".
-test "nor does one in the name of a shrub beside the prize" {
+test "an invisible character in the name of a shrub beside the prize moves no insect" {
   chores = ",a\n2027-02-02,Mary Jo,a\n2027-02-03,Al,a\n2027-02-04,Al,a\n2027-02-05,Al,a\n"
   start = "when,who,what\n2027-02-01 09:30,"
   expect stripes("{start}\u{115f}Mary Jo{chores}") == stripes("{start}Mary Jo{chores}")

@@ -28,7 +28,9 @@ test "those who did the most wear a crown and hold the plunger, and nobody else"
   check_prizes(family.portrait())
 }
 
-test "and in awkward households" { check_prizes(each_awkward_portrait()) }
+test "only those who did the most have the crown and plunger in awkward households" {
+  check_prizes(each_awkward_portrait())
+}
 
 test "time away makes no difference to the prize" (family: TravelingFamily) {
   check_prizes(family.portrait())

@@ -30,7 +30,7 @@ test "ditto marks can't make two lines into one chore" {
   ) fails Problem.lines_run_together(2)
 }
 
-test "nor can they hide a line that has no good date, or join the first line to the second" {
+test "ditto marks can't hide a line that has no good date, or join the header to a row" {
   hidden = each(",Dad,,\"", "2027-01-05 9:30,Bo,bins,\"")
   expect parse(
     "when,who,what,notes\n2027-01-04,Al,bins,\"\n{hidden}\n"
@@ -40,7 +40,7 @@ test "nor can they hide a line that has no good date, or join the first line to 
   ) fails Problem.lines_run_together(1)
 }
 
-test "nor can a quote that's left open and an inch mark" {
+test "a quote that's left open and an inch mark can't make two lines into one chore" {
   expect with_header(
     "2027-01-04,Mum,\"big shop\n04/01/2027,Theo,made pizza 12\"\n2027-01-05,Mum,bins\n"
   ) fails Problem.lines_run_together(2)
@@ -142,18 +142,18 @@ test "a line of spaces and tabs is the same as an empty one, wherever it is" (
   }
 }
 
-test "it still counts as a line, and a line with anything else on it isn't skipped" {
+test "a blank line counts in line numbers, and a line with anything on it isn't skipped" {
   expect with_header(" \t\n\n \nsoon,Al,a") fails Problem.bad_time(5, "soon")
   expect with_header("2027-01-04,Al,a\n{each("\"\"", " \" \"", " , ")}") fails Problem.bad_csv(_)
 }
 
-test "nor does it hide which column is missing" {
+test "a line of spaces doesn't hide which column is missing" {
   expect parse(
     "when|name|what|6\" nails\n \n1970-01-01|Al, Jr|a|\n1970-01-01|Al, Jr|b|\n"
   ) fails Problem.missing_column("who")
 }
 
-test "inside a quoted cell it's part of the cell" {
+test "a line of tabs inside a quoted cell is part of the cell" {
   expect parse("when\twho\twhat\n2027-01-04\tAl\t\"a\n\t\nb\"") fails Problem.lines_run_together(2)
 }
 

@@ -48,4 +48,6 @@ test "a suitcase is at its owner's feet, in front of the leaves, and hides nothi
   check_suitcases(family.portrait())
 }
 
-test "so it is in awkward households" { check_suitcases(each_awkward_portrait()) }
+test "a suitcase is at its owner's feet and hides nothing in awkward households" {
+  check_suitcases(each_awkward_portrait())
+}

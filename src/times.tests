@@ -30,7 +30,7 @@ test "any date and clock are taken as written" (day: time.DayNumber, clock: time
   }
 }
 
-test "so are the ends of the calendar, a small t and a leap second" {
+test "the ends of the calendar, a small t and a leap second are taken as written" {
   (stamp, plain) = each(
     ("9999-12-31T23:59:59-08:00", "9999-12-31 23:59:59"),
     ("0000-01-01T00:00:00+08:00", "0000-01-01 00:00"),

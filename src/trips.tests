@@ -12,7 +12,8 @@ test "there's nothing to draw if everyone was away" with scenarios {
   })
 }
 
-test "holidays, a newcomer and someone who moved out" with scenarios {
+test "holidays and a late arrival get suitcases, and someone who moved out is only named"
+    with scenarios {
   text = """
     when,who,what
     2026-12-28,Gran,away
