@@ -149,6 +149,13 @@ test "a wrong choice of days exits with 2" with scenarios {
   })
 }
 
+test "choosing both a week and a month names the options that clash" with scenarios {
+  with_tool(() => {
+    outcome = run_command("log.csv --week latest --month latest")
+    expect outcome.exit_code == 2 and outcome.stderr.contains("--week can't go with --month")
+  })
+}
+
 test "a repeated option replaces the earlier one, as with --seed" with scenarios {
   with_tool(() => {
     expect saved_poster(running_log, "--week {each("2027-01-04", "soon")} --week latest")

@@ -1,6 +1,8 @@
-// These tests run the real main on a simulated machine, to check where a poster goes and what it
-// may replace. Tests of other subjects run it with the helpers here.
+// These tests run the real main on a simulated machine, to check what it draws, where that goes and
+// what it may replace. Tests of other subjects run it with the helpers here.
 import server/scenarios { CommandResult, read_file, run_command, write_file }
+import ./picture { titles }
+import ./summary { insects }
 
 const chores = "when,who,what\n2027-01-04,Mum,bins\n,Dad,\n"
 const a_log = "--out is a chore log, which would be lost"
@@ -34,6 +36,31 @@ test "the title and the seed can be chosen" with scenarios {
   with_tool(() => {
     expect run_command("log.csv --title Us").stdout.contains("<title>Us</title>")
     expect run_command("log.csv --seed 2").stdout != run_command("log.csv").stdout
+  })
+}
+
+test "a tab-separated log is drawn under its title, with its kinds in small letters"
+    with scenarios {
+  text = "Who\tKind\tWhat\tNotes\tWhen\n"
+    + "Zoë\tDIY\tput up a shelf\tat last\t2027-01-04 09:00\n"
+    + "Al\t\twashing up\t\t2027-01-04\n"
+    + "ZOË\tdiy\tcleaned the gutters\t\t2027-01-05 18:00\n"
+  with_tool(() => {
+    svg = saved_poster(text, "--title 'The Patels' --seed 7")
+    expect svg.contains("<title>The Patels</title>")
+    expect insects(svg) == ["Al (we think): 1 chore (12, 36)", "Zoë: 2 chores (9, 33, 6)"]
+    expect titles(svg, "prize") == ["Zoë"]
+    expect titles(svg, "key") == ["diy", "dishes", "doing nothing"]
+  })
+}
+
+test "a log with no chores makes everyone the idlest, and has no prize" with scenarios {
+  text = "when,who,what\n2027-01-04,Mum,\n2027-01-10,Dad,\n"
+  with_tool(() => {
+    expect run_command("- -o poster.svg", input: text) == CommandResult {}
+    svg = read_file("poster.svg") else panic("the poster was saved")
+    expect insects(svg) == ["Dad (we think): 0 chores (168)", "Mum (we think): 0 chores (168)"]
+    expect titles(svg, "prize").is_empty() and titles(svg, "key") == ["doing nothing"]
   })
 }
 

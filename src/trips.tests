@@ -6,9 +6,18 @@ import ./summary { days_on, insects }
 
 test "there's nothing to draw if everyone was away" with scenarios {
   text = "when,who,what\n2027-01-01,Mum,bins\n2027-01-02,Mum,away\n2027-01-20,Dad,home\n2027-01-21,Dad,bins\n"
+  day = each("2027-01-04", "2027-01-06")
   with_tool(() => {
-    expect run_command("- --week 2027-01-04", input: text)
+    expect run_command("- --week {day}", input: text)
       == refusal("there's nothing to draw, since everyone was away")
+  })
+}
+
+test "there's nothing to draw if only moves have dates" with scenarios {
+  text = "when,who,what\n2027-01-04,Ella,away\n2027-01-10,Ella,back\n,Dad,\n"
+  with_tool(() => {
+    expect run_command("-", input: text)
+      == refusal("there's nothing to draw, since only away, back and home lines have dates")
   })
 }
 
