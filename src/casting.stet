@@ -127,15 +127,19 @@ fn may_crouch(roles: [Role], period: Period, scale: Scale, segment: F64) -> Bool
   growth.gives_cover(scale, idleness_of_idlest(roles)) and spine.keeps_rank(count, seeming, efforts)
 }
 
-// In their posture, everyone passes for more chores than anyone who did fewer.
+// How many upright segments a role passes for, in its posture.
+pub fn Cast.passes_for(self, role: Role) -> Int {
+  count = role.member.deeds.size
+  if @posture(role) is :upright { count } else { crouch_passes_for(count, @segment) }
+}
+
+// Everyone passes for more chores than anyone who did fewer.
 pub spec fn keeps_ranking(cast: Cast) -> Bool {
   opaque
   every role in cast.roles {
-    posing.passes_for(chores(role), cast.posture(role), cast.segment) returns _
-      and every other in cast.roles {
-        chores(other) >= chores(role)
-          or chores(other) < posing.passes_for(chores(role), cast.posture(role), cast.segment)
-      }
+    cast.passes_for(role) returns _ and every other in cast.roles {
+      chores(other) >= chores(role) or chores(other) < cast.passes_for(role)
+    }
   }
 }
 

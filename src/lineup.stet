@@ -139,12 +139,50 @@ spec fn role_of(figure: Figure) -> Role {
 
 spec fn chores(figure: Figure) -> Int { figure.member.deeds.size }
 
+// Whoever did more has their neck higher up the poster.
 spec fn is_ranked(figures: [Figure]) -> Bool {
   opaque
   every figure in figures {
     every other in figures {
       if chores(figure) > chores(other) { figure.neck().y < other.neck().y }
     }
+  }
+}
+
+// A figure has its role's chores, and holds its neck about as high as that role passes for.
+spec fn plays(figure: Figure, role: Role, cast: Cast, ground: F64) -> Bool {
+  chores(figure) == casting.chores(role)
+    and figure.joints.size > 0
+    and if is_modest(chores(figure), cast.segment, ground) and cast.passes_for(role) returns count {
+      is_neck_height(figure.neck().y, chores(figure), count, cast.segment, ground)
+    }
+}
+
+proof fn poses_keep_the_ranking(figures: [Figure], cast: Cast, ground: F64) {
+  require casting.keeps_ranking(cast), figures.size == cast.roles.size
+  require every i, figure in figures { plays(figure, cast.roles[i], cast, ground) }
+
+  claim if every figure in figures { is_modest(chores(figure), cast.segment, ground) } {
+    is_ranked(figures)
+  }
+
+  prove every i, figure in figures {
+    every j, other in figures {
+      if chores(figure) > chores(other) and is_modest(chores(figure), cast.segment, ground) {
+        figure.neck().y < other.neck().y
+      }
+    }
+  } by {
+    posing.a_longer_body_is_taller(
+      figure.neck().y,
+      chores(figure),
+      cast.passes_for(cast.roles[i]),
+      other.neck().y,
+      chores(other),
+      cast.passes_for(cast.roles[j]),
+      cast.segment,
+      ground,
+    )
   }
 }
 
@@ -166,12 +204,8 @@ fn figures_of(cast: Cast, strips: [Column], ground: F64, seed: u64) -> List<Figu
 
   var dice = random.new(seed), figures = List<Figure>()
   for seat, role in cast.roles {
-    invariant every figure in figures {
-      if is_modest(chores(figure), cast.segment, ground)
-          and posing.passes_for(chores(figure), figure.posture, cast.segment) returns seeming {
-        is_neck_height(figure.neck().y, chores(figure), seeming, cast.segment, ground)
-      }
-    }
+    invariant figures.size == seat
+    invariant every i, figure in figures { plays(figure, cast.roles[i], cast, ground) }
 
     (posture, column) = (cast.posture(role), strips[seat])
     spot = point(column.middle(), ground)
@@ -185,25 +219,7 @@ fn figures_of(cast: Cast, strips: [Column], ground: F64, seed: u64) -> List<Figu
     })
   }
 
-  prove every figure in figures {
-    every other in figures {
-      if chores(figure) > chores(other) and is_modest(chores(figure), cast.segment, ground) {
-        figure.neck().y < other.neck().y
-      }
-    }
-  } by {
-    posing.a_longer_body_is_taller(
-      figure.neck().y,
-      chores(figure),
-      posing.passes_for(chores(figure), figure.posture, cast.segment),
-      other.neck().y,
-      chores(other),
-      posing.passes_for(chores(other), other.posture, cast.segment),
-      cast.segment,
-      ground,
-    )
-  }
-
+  proof poses_keep_the_ranking(figures, cast, ground)
   figures
 }
 
@@ -228,7 +244,7 @@ pub fn Lineup.new(family: Household, seed: u64) -> Lineup {
         ))
   }
 
-  // Whoever did more has their neck higher up the poster. The limits keep rounding small.
+  // The limits keep rounding small.
   claim if result.ground <= 1e9 and every figure in result.figures { chores(figure) <= 1_000_000 } {
     is_ranked(result.figures)
   }

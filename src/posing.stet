@@ -85,11 +85,6 @@ pub fn crouch_passes_for(count: Size, segment: F64) -> Int {
   spine_of(crouching(count, segment), crouch_reach, :crouching, segment).passes_for(sunk)
 }
 
-// The same for a body in either posture.
-pub fn passes_for(count: Size, posture: Posture, segment: F64) -> Int {
-  if posture is :upright { count } else { crouch_passes_for(count, segment) }
-}
-
 // Within these limits, rounding costs far less than a segment.
 pub spec fn is_modest(count: Size, segment: F64, ground: F64) -> Bool {
   count <= 1_000_000 and min_proved_segment <= segment <= max_segment and 100 <= ground <= 1e9
