@@ -205,6 +205,8 @@ fn figures_of(cast: Cast, strips: [Column], ground: F64, seed: u64) -> List<Figu
   var dice = random.new(seed), figures = List<Figure>()
   for seat, role in cast.roles {
     invariant figures.size == seat
+
+    // This is what `pose` promises, and all that the ranking needs to know of a figure.
     invariant every i, figure in figures { plays(figure, cast.roles[i], cast, ground) }
 
     (posture, column) = (cast.posture(role), strips[seat])
@@ -261,7 +263,8 @@ pub fn Lineup.new(family: Household, seed: u64) -> Lineup {
   widths = List.filled_by(cast.roles.size, seat => column_width(cast, seat, idler_label_height))
   width = max(widths.sum() + 2 * side_margin, min_poster_width)
   figures = figures_of(cast, columns.lay_out(widths, width), ground, seed)
-  prove figures.map(role_of) == cast.roles
+
+  // These carry what the cast claims of its roles over to the figures.
   prove figures.map(figure => figure.member) == cast.roles.map(role => role.member)
   prove every i, figure in figures { role_of(figure) == cast.roles[i] }
   prove if ground <= 1e9 and every figure in figures { chores(figure) <= 1_000_000 } {
