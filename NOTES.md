@@ -32,7 +32,8 @@ These are the rules that neither SPEC.md nor README.md gives.
 - A line that's empty, or has only spaces and tabs, is skipped, even above the header. It still
   counts in line numbers. Two identical lines are two chores.
 - LF, CRLF and CR each end one line, in any mix, and in a quoted cell too. A byte that isn't UTF-8
-  is reported before any other flaw in the lines, and a flawed row by the line where it starts.
+  is reported before any other flaw in the lines. A cell that has both a line break and the
+  separator is reported by the line where its row starts.
 - Times are read to the second. A leap second, in a full timestamp with an offset, counts as the
   second before it.
 - Names that differ only in case, extra spaces, invisible characters or a curly apostrophe are one
@@ -81,7 +82,8 @@ These are the rules that neither SPEC.md nor README.md gives.
   crayon, whether the bins or another kind has it. Navy has none.
 - The key shows a kind as it's first spelled, but in small letters, so "DIY" is "diy". A kind that's
   too wide for the key goes on several lines.
-- The "Away:" list breaks between names, and inside one only if it's too wide for a line.
+- Days away are written under the tally, as in "away 3 days". The "Away:" list is above the key. It
+  breaks between names, and inside one only if it's too wide for a line.
 - Names are hand-lettered in the Latin alphabet, with the common accents. A line with any other
   character uses the viewer's fonts. After "Away:", only that name does.
 
