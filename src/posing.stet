@@ -94,10 +94,10 @@ pub spec fn is_modest(count: Size, segment: F64, ground: F64) -> Bool {
 pub spec fn is_neck_height(y: F64, count: Size, seeming: Int, segment: F64, ground: F64) -> Bool {
   opaque
   tail = ground - tail_clearance
-  lowest = tail - F64(seeming) * segment + max_share_lost * segment + rounding_error
   y >= tail - F64(count) * segment - rounding_error
     and seeming <= count
-    and (seeming <= 0 or y <= lowest)
+    and (seeming <= 0
+      or y <= tail - F64(seeming) * segment + max_share_lost * segment + rounding_error)
 }
 
 // This takes a spine's height from whole numbers to the poster, where its tail is `held` up.
